@@ -1,0 +1,25 @@
+// Who may call what (R14). A handler's first parameter is one of the checks here, and any other
+// caller gets `forbidden` before anything that they sent is read.
+import server/http { SignedIn }
+import server/verbs { NoDatabase }
+import ./refusal { Refusal }
+
+pub type Role = manager | pump | driver
+
+pub fn role_of(name: Str) -> Role {
+  if name == "admin" { :manager } else if name.starts_with("pump-") { :pump } else { :driver }
+}
+
+expect role_of("admin") == :manager
+expect role_of(each("pump-a", "pump-")) == :pump
+expect role_of(each("ann", "Admin", "admin-2", "pump", "Pump-a")) == :driver
+
+pub check Manager { pub readonly caller: SignedIn<Text> }
+
+pub Manager is verbs.Caller<Text> {
+  checks = ["not a pump", "not a driver"]
+  fn admit(take by: SignedIn<Text>, _given: (), edit _tx: NoDatabase) -> Manager {
+    if role_of(by.id) != :manager { fail Refusal.forbidden.as_error() }
+    Manager { caller: by }
+  }
+}

@@ -1,0 +1,30 @@
+// Helpers for the tests that run the real server on a simulated network and disk.
+import json
+import server/scenarios { Reply, TestClient, as_user }
+import ./main
+
+const caller_names: List<Text> = ["admin", "pump-a", "pump-b", "ann", "bo"]
+
+fn token_of(name: Str) -> Text { "token-of-{name}-for-tests" }
+
+pub fn with_server(scene: fn()) {
+  tokens = caller_names.map(name => "{name}:{token_of(name)}").join(",")
+  scenarios.run(main.main, settings: ["TOKENS={tokens}"], scene)
+}
+
+pub fn client(name: Str) -> TestClient {
+  as_user(name).with_header("authorization", "Bearer {token_of(name)}")
+}
+
+// Returns a success's status, or a failure's status and word, as in "409 full".
+pub fn outcome(reply: Reply) -> Text {
+  if reply.status() < 400 { return "{reply.status()}" }
+  word = reply.text_at("error")
+  expect reply.body == json.object().put("error", word).finish()
+  "{reply.status()} {word}"
+}
+
+pub fn put_driver(name: Str, daily_ml: Int, daily_fills: Int, blocked: Bool = false) -> Reply {
+  body = json.object().put("daily_ml", daily_ml).put("daily_fills", daily_fills)
+  client("admin").put("/drivers/{name}", body.put("blocked", blocked).finish())
+}

@@ -1,0 +1,14 @@
+// What each call does to the stored data. Nothing here knows about HTTP.
+import ./allowance { Settings }
+import ./refusal { Refusal }
+import ./state { State }
+import ./values { Name }
+
+// The most that the service keeps. Tests pass smaller ones.
+pub data Limits { drivers: Int = 10_000 }
+
+// Creates the driver, or replaces its settings (R2).
+pub fn put_driver(edit state: State, name: Name, settings: Settings, limits: Limits = Limits {}) {
+  if not state.drivers.has(name) and state.drivers.size() >= limits.drivers { fail Refusal.full }
+  state.drivers.put(name, settings)
+}

@@ -1,0 +1,40 @@
+// A service that caps the fuel that each driver of a fleet takes in a day (SPEC.md).
+//
+// Settings: PORT, DATA (the data folder), and TOKENS (name:token pairs, split by commas).
+
+import cores
+import settings
+import system
+import server/auth
+import server/config
+import server/http
+import server/saved_state
+import ./routes
+import ./state { database }
+import ./wire
+
+const host = "127.0.0.1"
+
+pub fn main() {
+  system.private_file_modes()  // so that this machine's other users can't read what it saves
+  port = settings.port("PORT") else 8080
+  tokens = config.tokens_from_env("TOKENS")
+  http_config = http.Config { max_body: 4096, ignores_unknown_names: true }
+
+  // Check the settings first, since opening the data may upgrade it, and that can't be undone.
+  http_config.validate(host)
+  with saved_state.Store = database.open() {
+    cores.each(config.core_count(port), _ => {
+      http.serve(
+        host,
+        port,
+        http_config,
+        request => auth.by_token(request.bearer(), tokens),
+        wire.render_error,
+        routes.add_routes,
+        store: database.upkeep(),
+        order: http.CallerFirst {},
+      )
+    })
+  }
+}

@@ -1,0 +1,15 @@
+// Why a call is refused. A case's name is the word that the caller gets.
+import error
+
+pub table Refusal    | status: u16 {
+  unauthorized       | 401
+  not_found          | 404
+  method_not_allowed | 405
+  forbidden          | 403
+  too_large          | 413
+  malformed          | 400
+  missing_field      | 400
+  full               | 409
+}
+
+pub fn Refusal.as_error(self) -> error.Error { error.new(@status, code: "{self}") }

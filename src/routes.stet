@@ -1,0 +1,54 @@
+// The routes. Each reads its request, calls fleet.stet and words the answer.
+import json { Json }
+import server/http { Later, Request, Response, SignedIn }
+import server/rules
+import server/verbs { Verbs }
+import ./allowance { Settings }
+import ./callers { Manager }
+import ./fleet
+import ./refusal { Refusal }
+import ./state { State, database }
+import ./values { DailyFills, DailyVolume }
+import ./wire { integer, valid }
+
+pub fn add_routes(edit router: http.Router<Text>) {
+  // Only a hold's ref marks a repeat (R6).
+  router.ignore_idempotency_keys()
+
+  router.write("PUT /drivers/:name", put_driver)
+}
+
+// Makes one change to the data, which is on disk before the answer is sent. A refusal saves
+// nothing.
+inline fn save(
+  request: Request,
+  caller: SignedIn<Text>,
+  change: pure fn(edit State) -> Response fails Refusal,
+) -> Response {
+  database.write(request, rules.caller(caller).ignore_idempotency_key(), (state, _) => {
+    change(edit state) catch refusal { fail refusal.as_error() }
+  })
+}
+
+data DriverReply is Json { name: Text, daily_ml: Int, daily_fills: Int, blocked: Bool }
+
+fn driver_reply(name: Str, settings: Settings) -> DriverReply {
+  Settings { daily_ml, daily_fills, blocked } = settings
+  DriverReply { name, daily_ml, daily_fills, blocked }
+}
+
+data SettingsSent is Json { daily_ml: json.Number, daily_fills: json.Number, blocked: Bool }
+
+fn put_driver(by: Manager, request: Request, name: Later<Text>, sent: SettingsSent) -> Response {
+  driver = wire.name_in(name)
+  settings = Settings {
+    daily_ml: valid(DailyVolume.of(integer(sent.daily_ml))),
+    daily_fills: valid(DailyFills.of(integer(sent.daily_fills))),
+    blocked: sent.blocked,
+  }
+
+  save(request, by.caller, state => {
+    fleet.put_driver(edit state, driver, settings)
+    http.json_of(200, driver_reply(driver, settings))
+  })
+}
