@@ -7,6 +7,10 @@ import ./values { Name }
 // The most that the service keeps. Tests pass smaller ones.
 pub data Limits { drivers: Int = 10_000 }
 
+pub fn settings_of(state: State, driver: Name) -> Settings {
+  state.drivers.get(driver) else fail Refusal.not_found
+}
+
 // Creates the driver, or replaces its settings (R2).
 pub fn put_driver(edit state: State, name: Name, settings: Settings, limits: Limits = Limits {}) {
   if not state.drivers.has(name) and state.drivers.size() >= limits.drivers { fail Refusal.full }

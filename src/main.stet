@@ -33,7 +33,7 @@ pub fn main() {
         wire.render_error,
         routes.add_routes,
         store: database.upkeep(),
-        order: http.CallerFirst {},
+        order: wire.SpecOrder {},
       )
     })
   }

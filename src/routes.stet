@@ -4,7 +4,7 @@ import server/http { Later, Request, Response, SignedIn }
 import server/rules
 import server/verbs { Verbs }
 import ./allowance { Settings }
-import ./callers { Manager }
+import ./callers { Manager, ManagerOrThatDriver }
 import ./fleet
 import ./refusal { Refusal }
 import ./state { State, database }
@@ -16,6 +16,7 @@ pub fn add_routes(edit router: http.Router<Text>) {
   router.ignore_idempotency_keys()
 
   router.write("PUT /drivers/:name", put_driver)
+  router.read("GET /drivers/:name", show_driver)
 }
 
 // Makes one change to the data, which is on disk before the answer is sent. A refusal saves
@@ -28,6 +29,11 @@ inline fn save(
   database.write(request, rules.caller(caller).ignore_idempotency_key(), (state, _) => {
     change(edit state) catch refusal { fail refusal.as_error() }
   })
+}
+
+// Answers from the data as it was at one moment.
+inline fn look_up<T: Copy + Owned>(request: Request, find: pure fn(State) -> T fails Refusal) -> T {
+  database.read(request, state => find(state) catch refusal { fail refusal.as_error() })
 }
 
 data DriverReply is Json { name: Text, daily_ml: Int, daily_fills: Int, blocked: Bool }
@@ -51,4 +57,9 @@ fn put_driver(by: Manager, request: Request, name: Later<Text>, sent: SettingsSe
     fleet.put_driver(edit state, driver, settings)
     http.json_of(200, driver_reply(driver, settings))
   })
+}
+
+fn show_driver(_: ManagerOrThatDriver, request: Request, name: Later<Text>) -> DriverReply {
+  driver = wire.name_in(name)
+  driver_reply(driver, look_up(request, state => fleet.settings_of(state, driver)))
 }

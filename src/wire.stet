@@ -1,4 +1,4 @@
-// How values are read from a request, and how failures are written.
+// How values are read from a request, the order of the checks, and how failures are written.
 import error
 import json
 import server/http { Later, Request, Response }
@@ -14,6 +14,18 @@ pub fn integer(number: json.Number) -> Int { valid(number.source.to_int()) }
 
 // Reads a name from the path. It's a Later, since a body's missing field is reported first.
 pub fn name_in(segment: Later<Text>) -> Name { valid(Name.of(segment.read())) }
+
+// The spec's order of refusals begins with 401, 404 and 405. `run` goes on to 403 and 413.
+pub data SpecOrder {}
+
+pub SpecOrder is http.Order<Text> {
+  fn answer(self, edit arrived: http.Arrived<Text>, steps: http.OrderSteps<Text>) -> Response {
+    arrived.require_caller()
+    arrived.blank_unreadable()  // A name such as a%2Fb fits its route, and is then malformed.
+    route = arrived.require_route()
+    arrived.run(steps, route)
+  }
+}
 
 pub fn render_error(request: Request, failure: error.Error) -> Response {
   match refusal_by_library(failure) {

@@ -1,0 +1,74 @@
+// The spec's table of failures: what's refused, and which check comes first.
+import server/scenarios { anonymous }
+import ./clients { client, outcome, with_server }
+
+with scenarios
+
+const settings: Str = `{"daily_ml":7,"daily_fills":1,"blocked":false}`
+
+fn put_ann(body: Str) -> Text { outcome(client("admin").put("/drivers/ann", body)) }
+
+test "the first check that fails decides" {
+  with_server(() => {
+    admin = client("admin")
+    too_long = "x".repeat(4097)
+    expect outcome(anonymous().post("/nowhere", too_long)) == "401 unauthorized"
+    expect outcome(client("stranger").post("/drivers/a_b", too_long)) == "401 unauthorized"
+    expect outcome(client("ann").post("/nowhere", too_long)) == "404 not_found"
+    expect outcome(client("ann").post("/drivers/a_b", too_long)) == "405 method_not_allowed"
+    expect outcome(client("ann").put("/drivers/a_b", too_long)) == "403 forbidden"
+    expect outcome(admin.put("/drivers/a_b", too_long)) == "413 too_large"
+    expect outcome(admin.put("/drivers/a_b", "[]")) == "400 malformed"
+    expect outcome(admin.put("/drivers/a_b", `{"daily_ml":null}`)) == "400 missing_field"
+    expect outcome(admin.put("/drivers/a%2Fb", `{"blocked":1}`)) == "400 missing_field"
+    expect outcome(admin.get("/drivers/a_b")) == "400 malformed"
+    expect outcome(admin.get("/drivers/ann")) == "404 not_found"
+  })
+}
+
+test "a body is a JSON object of at most 4,096 bytes" {
+  with_server(() => {
+    for body in ["", "null", "7", `"x"`, "[7,1,false]", `{"daily_ml":7`, "{settings}x"] {
+      expect put_ann(body) == "400 malformed"
+    }
+
+    expect put_ann(settings.pad_end(4096)) == "200"
+    expect put_ann(settings.pad_end(4097)) == "413 too_large"
+    expect outcome(client("ann").call("GET", "/drivers/ann", " ".repeat(4097))) == "413 too_large"
+  })
+}
+
+test "an integer has no fraction, exponent or quotes, and isn't null" {
+  with_server(() => {
+    for written in ["7.0", "7e0", `"7"`, "null", "true", "[7]", "-1", "07", "9".repeat(30)] {
+      expect put_ann(settings.replace("7", written)) == "400 malformed"
+    }
+
+    for written in ["0", `"false"`, "null"] {
+      expect put_ann(settings.replace("false", written)) == "400 malformed"
+    }
+  })
+}
+
+test "unknown fields and query parameters are ignored, but a known field can't come twice" {
+  with_server(() => {
+    expect put_ann(settings.replace("}", `,"x":1.5,"x":[null]}`)) == "200"
+    expect outcome(client("admin").put("/drivers/ann?x=%zz&x=1", settings)) == "200"
+    expect put_ann(settings.replace("}", `,"blocked":true}`)) == "400 malformed"
+  })
+}
+
+test "a name in the path is 1 to 64 letters, digits and hyphens" {
+  with_server(() => {
+    admin = client("admin")
+    expect outcome(admin.put("/drivers/{"a".repeat(64)}", settings)) == "200"
+    for name in ["a".repeat(65), "a_b", "a%20b", "a%2Fb", "%C3%A9", "%ff", "%zz", "a%00", ".."] {
+      expect outcome(admin.put("/drivers/{name}", settings)) == "400 malformed"
+      expect outcome(admin.get("/drivers/{name}")) == "400 malformed"
+    }
+
+    for path in ["/drivers", "/drivers/", "/drivers/ann/", "/drivers//ann", "/Drivers/ann"] {
+      expect outcome(admin.get(path)) == "404 not_found"
+    }
+  })
+}
