@@ -28,3 +28,7 @@ pub fn put_driver(name: Str, daily_ml: Int, daily_fills: Int, blocked: Bool = fa
   body = json.object().put("daily_ml", daily_ml).put("daily_fills", daily_fills)
   client("admin").put("/drivers/{name}", body.put("blocked", blocked).finish())
 }
+
+pub fn set_clock(now: Int) -> Reply {
+  client("admin").put("/clock", json.object().put("now", now).finish())
+}

@@ -1,8 +1,28 @@
 // The spec's rules, tried through the routes.
-import server/scenarios
-import ./clients { client, outcome, put_driver, with_server }
+import server/scenarios { anonymous, wait }
+import ./clients { client, outcome, put_driver, set_clock, with_server }
 
 with scenarios
+
+test "R1: time moves only when the manager moves it, and only forward" {
+  with_server(() => {
+    wait(1m)
+    for name in ["admin", "pump-a", "ann"] {
+      expect client(name).get("/clock").body == `{"now":0,"day":0}`
+    }
+
+    expect outcome(anonymous().get("/clock")) == "401 unauthorized"
+    expect outcome(client("pump-a").put("/clock", `{"now":1}`)) == "403 forbidden"
+    expect outcome(set_clock(4_102_444_801)) == "400 malformed"
+
+    expect set_clock(4_000_000_000).body == `{"now":4000000000,"day":46296}`
+    expect outcome(set_clock(4_000_000_000)) == "200"
+    expect outcome(set_clock(3_999_999_999)) == "409 clock_backward"
+    expect outcome(set_clock(4_002_678_401)) == "409 clock_jump"
+    expect client("ann").get("/clock").int_at("now") == 4_000_000_000
+    expect outcome(set_clock(4_002_678_400)) == "200"
+  })
+}
 
 test "R2: the manager creates a driver, and replaces its settings" {
   with_server(() => {

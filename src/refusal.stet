@@ -9,6 +9,8 @@ pub table Refusal    | status: u16 {
   too_large          | 413
   malformed          | 400
   missing_field      | 400
+  clock_backward     | 409
+  clock_jump         | 409
   full               | 409
 }
 

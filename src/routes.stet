@@ -5,6 +5,7 @@ import server/rules
 import server/verbs { Verbs }
 import ./allowance { Settings }
 import ./callers { Manager, ManagerOrThatDriver }
+import ./clock { Time }
 import ./fleet
 import ./refusal { Refusal }
 import ./state { State, database }
@@ -15,6 +16,8 @@ pub fn add_routes(edit router: http.Router<Text>) {
   // Only a hold's ref marks a repeat (R6).
   router.ignore_idempotency_keys()
 
+  router.read("GET /clock", show_clock)
+  router.write("PUT /clock", set_clock)
   router.write("PUT /drivers/:name", put_driver)
   router.read("GET /drivers/:name", show_driver)
 }
@@ -34,6 +37,22 @@ inline fn save(
 // Answers from the data as it was at one moment.
 inline fn look_up<T: Copy + Owned>(request: Request, find: pure fn(State) -> T fails Refusal) -> T {
   database.read(request, state => find(state) catch refusal { fail refusal.as_error() })
+}
+
+data ClockReply is Json { now: Int, day: Int }
+
+fn clock_reply(now: Time) -> ClockReply { ClockReply { now, day: clock.day_of(now) } }
+
+fn show_clock(_: SignedIn<Text>) -> ClockReply { clock_reply(database.state().now) }
+
+data ClockSent is Json { now: json.Number }
+
+fn set_clock(by: Manager, request: Request, sent: ClockSent) -> Response {
+  now = valid(Time.of(integer(sent.now)))
+  save(request, by.caller, state => {
+    fleet.set_clock(edit state, now)
+    http.json_of(200, clock_reply(now))
+  })
 }
 
 data DriverReply is Json { name: Text, daily_ml: Int, daily_fills: Int, blocked: Bool }

@@ -2,8 +2,10 @@
 import server/saved_state { Tx }
 import server/store
 import ./allowance { Settings }
+import ./clock { Time }
 
 pub type State {
+  pub now: Time = 0,
   pub drivers: store.Table<Text, Settings> = store.Table(),  // by name
 }
 
@@ -14,9 +16,12 @@ pub const database = saved_state.Database<State>.new()
 pub State is saved_state.Stored {
   // This runs after every change. If a rule is broken, nothing is saved.
   fn rules(before: State, after: State, edit tx: Tx) {
-    State { drivers } = after
+    State { now, drivers } = after
 
-    none_removed = drivers.all_changes(before.drivers, (_, _, now) => now is not none)
+    kept_time = tx.keeps_rule("time never goes back", before.now <= now)
+    proved require kept_time
+
+    none_removed = drivers.all_changes(before.drivers, (_, _, settings) => settings is not none)
     kept_drivers = tx.keeps_rule("a driver is never deleted", none_removed)
     proved require kept_drivers
   }
