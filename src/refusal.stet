@@ -12,6 +12,8 @@ pub table Refusal    | status: u16 {
   clock_backward     | 409
   clock_jump         | 409
   full               | 409
+  already_settled    | 409
+  cancelled          | 409
 }
 
 pub fn Refusal.as_error(self) -> error.Error { error.new(@status, code: "{self}") }

@@ -14,3 +14,5 @@ expect not is_name(each("", "a".repeat(65), "a b", "a_b", "a/b", "é"))
 
 pub type DailyVolume = Int where 0 <= it <= 10_000_000  // in millilitres
 pub type DailyFills = Int where 0 <= it <= 100
+pub type Volume = Int where 1 <= it <= 2_000_000  // of one hold, in millilitres
+pub type HoldId = Int where 0 <= it < 1 << 53

@@ -1,0 +1,95 @@
+// A hold, and the two ways to end one.
+import ./clock { Day, Time }
+import ./refusal { Refusal }
+import ./values { HoldId, Name, Volume }
+
+const lifetime = 900  // seconds
+
+pub data Hold {
+  id: HoldId,
+  pump: Text,
+  ref: Name,
+  driver: Name,
+  asked_ml: Volume,
+  granted_ml: Volume,
+  created_at: Time,
+  outcome: Outcome = :pending,
+} where granted_ml <= asked_ml
+
+// Whether a pending hold is open or expired depends on the time, so expiry saves nothing.
+pub type Outcome = pending | settled(Settlement) | cancelled
+pub data Settlement { ml: Volume, at: Time, late: Bool }
+
+pub type HoldState = open | expired | settled | cancelled
+
+// A hold belongs for good to the day on which it was created (R4).
+pub fn Hold.day(self) -> Day { clock.day_of(@created_at) }
+
+pub fn Hold.expires_at(self) -> Int { @created_at + lifetime }
+
+pub fn Hold.state_at(self, now: Time) -> HoldState {
+  claim (result == :open) == (@outcome is :pending and now < @created_at + 900)
+  claim (result == :expired) == (@outcome is :pending and now >= @created_at + 900)
+  claim (result == :settled) == (@outcome is :settled(_))
+
+  match @outcome {
+    :pending => if now < @expires_at() { :open } else { :expired }
+    :settled(_) => :settled
+    :cancelled => :cancelled
+  }
+}
+
+pub fn Hold.settlement(self) -> Settlement? {
+  if @outcome is :settled(settlement) { settlement } else { none }
+}
+
+pub type Verdict = accepted | refused(Refusal)
+
+// Records that `ml` was dispensed (R9, R10).
+pub fn settle(hold: Hold, ml: Volume, now: Time) -> (Verdict, Hold) {
+  // P3: It accepts exactly when the hold is open, expired, or settled with that volume.
+  claim (result.0 is :accepted)
+    == (hold.state_at(now) is :open | :expired or is_settled_with(hold, ml))
+  claim if result.0 is :accepted { is_settled_with(result.1, ml) }
+  claim if hold.outcome is :settled(_) or result.0 is :refused(_) { result.1 == hold }
+
+  // A first settlement is dated now, and is late exactly when the hold had expired.
+  claim if hold.outcome is :pending {
+    result.1.outcome == :settled(Settlement { ml, at: now, late: hold.state_at(now) == :expired })
+  }
+
+  claim result.1 == Hold { ..hold, outcome: result.1.outcome }
+
+  match hold.outcome {
+    :pending => {
+      settlement = Settlement { ml, at: now, late: now >= hold.expires_at() }
+      (:accepted, Hold { ..hold, outcome: :settled(settlement) })
+    }
+    :settled(first) if first.ml == ml => (:accepted, hold)
+    :settled(_) => (:refused(:already_settled), hold)
+    :cancelled => (:refused(:cancelled), hold)
+  }
+}
+
+spec fn is_settled_with(hold: Hold, ml: Int) -> Bool {
+  hold.outcome is :settled(settlement) and settlement.ml == ml
+}
+
+// Records that nothing was dispensed (R11).
+pub fn cancel(hold: Hold) -> (Verdict, Hold) {
+  claim (result.0 is :accepted) == (hold.outcome is not :settled(_))
+  claim result.1 == if result.0 is :accepted { Hold { ..hold, outcome: :cancelled } } else { hold }
+
+  if hold.outcome is :settled(_) { return (:refused(:already_settled), hold) }
+  (:accepted, Hold { ..hold, outcome: :cancelled })
+}
+
+// The harm to rule out: once a pump has been told that its fuel is recorded, its retry is never
+// refused, and nothing that anyone sends later changes the record.
+pub proof fn settled_fuel_stays(hold: Hold, ml: Volume, now: Time, other_ml: Volume, later: Time) {
+  claim if settle(hold, ml, now) is (:accepted, settled) {
+    settle(settled, ml, later).0 is :accepted
+      and settle(settled, other_ml, later).1 == settled
+      and cancel(settled).1 == settled
+  }
+}
