@@ -24,6 +24,16 @@ pub Manager is verbs.Caller<Text> {
   }
 }
 
+pub check Pump { pub readonly caller: SignedIn<Text> }
+
+pub Pump is verbs.Caller<Text> {
+  checks = ["not the manager", "not a driver"]
+  fn admit(take by: SignedIn<Text>, _given: (), edit _tx: NoDatabase) -> Pump {
+    if role_of(by.id) != :pump { fail Refusal.forbidden.as_error() }
+    Pump { caller: by }
+  }
+}
+
 // The manager, or the driver whom the path names.
 pub check ManagerOrThatDriver {}
 

@@ -32,3 +32,8 @@ pub fn put_driver(name: Str, daily_ml: Int, daily_fills: Int, blocked: Bool = fa
 pub fn set_clock(now: Int) -> Reply {
   client("admin").put("/clock", json.object().put("now", now).finish())
 }
+
+pub fn ask(pump: Str, ref: Str, driver: Str, ml: Int) -> Reply {
+  body = json.object().put("ref", ref).put("driver", driver).put("ml", ml)
+  client(pump).post("/holds", body.finish())
+}

@@ -1,12 +1,18 @@
 // What each call does to the stored data. Nothing here knows about HTTP.
-import ./allowance { Settings }
-import ./clock { Time }
+import ./allowance { Settings, Tally }
+import ./clock { Day, Time }
+import ./holds { Hold }
 import ./refusal { Refusal }
 import ./state { State }
-import ./values { Name }
+import ./values { Name, Volume }
 
 // The most that the service keeps. Tests pass smaller ones.
-pub data Limits { drivers: Int = 10_000 }
+pub data Limits {
+  drivers: Int = 10_000,
+  holds: Int = 1_000_000,
+  holds_per_pump: Int = 100_000,
+  open_per_pump: Int = 32,
+}
 
 pub fn set_clock(edit state: State, now: Time) {
   if clock.step_refusal(state.now, now) is some(refusal) { fail refusal }
@@ -21,4 +27,50 @@ pub fn settings_of(state: State, driver: Name) -> Settings {
 pub fn put_driver(edit state: State, name: Name, settings: Settings, limits: Limits = Limits {}) {
   if not state.drivers.has(name) and state.drivers.size() >= limits.drivers { fail Refusal.full }
   state.drivers.put(name, settings)
+}
+
+pub fn usage(state: State, driver: Str, day: Day) -> Tally {
+  uncancelled = state.holds.all_with_key(it => it.uncancelled, (driver, day)).values()
+  allowance.tally(uncancelled, driver, day, state.now)
+}
+
+pub data HoldRequest { pump: Text, ref: Name, driver: Name, ml: Volume }
+pub type Placed = created(Hold) | repeated(Hold)
+
+// Answers a pump's request for a hold (R6 to R8).
+pub fn request_hold(edit state: State, asked: HoldRequest, limits: Limits = Limits {}) -> Placed {
+  HoldRequest { pump, ref, driver, ml } = asked
+  if state.holds.find(it => it.ref, (pump, ref)) is some((_, first)) {
+    if first.driver != driver or first.asked_ml != ml { fail Refusal.ref_conflict }
+    return :repeated(first)
+  }
+
+  settings = settings_of(state, driver)
+  granted_ml = match allowance.grant(settings, usage(state, driver, clock.day_of(state.now)), ml) {
+    :granted(volume) => volume
+    :refused(refusal) => fail refusal
+  }
+
+  require_room(state, pump, limits)
+  state.last_id += 1
+  hold = Hold {
+    id: state.last_id,
+    pump,
+    ref,
+    driver,
+    asked_ml: ml,
+    granted_ml,
+    created_at: state.now,
+  }
+
+  state.holds.insert(hold.id, hold)
+  :created(hold)
+}
+
+fn require_room(state: State, pump: Str, limits: Limits) {
+  open = state.holds.all_by(it => it.pending).under(pump).after((pump, state.now)).count()
+  if open >= limits.open_per_pump { fail Refusal.too_many_open }
+
+  of_pump = state.holds.all_by(it => it.ref).under(pump).count()
+  if of_pump >= limits.holds_per_pump or state.holds.size() >= limits.holds { fail Refusal.full }
 }

@@ -10,3 +10,31 @@ test "at the limit on drivers, a new one is refused and an old one can still be 
   put_driver(edit state, "ann", Settings { ..usual, blocked: true }, limits)
   expect state.drivers.get("ann")?.blocked == true and state.drivers.size() == 2
 }
+
+const roomy = Settings { daily_ml: 100_000, daily_fills: 100, blocked: false }
+
+fn ask(edit state: State, pump: Str, ref: Name, limits: Limits) -> Placed {
+  request_hold(edit state, HoldRequest { pump, ref, driver: "ann", ml: 1 }, limits)
+}
+
+test "the limits on holds refuse a new one, and never a repeat" {
+  limits = Limits { holds: 4, holds_per_pump: 2, open_per_pump: 2 }
+  var state = State {}
+  put_driver(edit state, "ann", roomy)
+
+  // One pump's name begins with the other's, and their holds are still counted apart.
+  for ref in ["1", "2"] {
+    expect ask(edit state, "pump-ab", ref, limits) is :created(_)
+  }
+
+  for ref in ["1", "2"] { expect ask(edit state, "pump-a", ref, limits) is :created(_) }
+
+  set_clock(edit state, 899)
+  expect ask(edit state, "pump-a", "3", limits) fails :too_many_open
+  set_clock(edit state, 900)
+  expect ask(edit state, "pump-a", "3", Limits { ..limits, holds: 5 }) fails :full
+  expect ask(edit state, "pump-b", "3", limits) fails :full
+  expect ask(edit state, "pump-a", "2", limits) is :repeated(Hold { id: 4, .. })
+  expect ask(edit state, "pump-b", "3", Limits { ..limits, holds: 5 })
+    is :created(Hold { id: 5, .. })
+}

@@ -1,6 +1,6 @@
 // The spec's rules, tried through the routes.
 import server/scenarios { anonymous, wait }
-import ./clients { client, outcome, put_driver, set_clock, with_server }
+import ./clients { ask, client, outcome, put_driver, set_clock, with_server }
 
 with scenarios
 
@@ -48,5 +48,76 @@ test "R14: a driver is shown to the manager and to that driver" {
 
     _ = put_driver("pump-a", 5, 1)
     expect outcome(client("pump-a").get("/drivers/pump-a")) == "403 forbidden"
+  })
+}
+
+test "R6: a repeat gets the hold as it now stands, even if a new request would be refused" {
+  with_server(() => {
+    _ = put_driver("ann", 100, 1)
+    _ = set_clock(86_400)
+    first = ask("pump-a", "a1", "ann", 150)
+    expect first.status() == 201
+    expect first.body
+      == `{"id":1,"pump":"pump-a","ref":"a1","driver":"ann","asked_ml":150,`
+        + `"granted_ml":100,"day":1,"created_at":86400,"expires_at":87300,"state":"open",`
+        + `"settled_ml":null,"settled_at":null,"late":false}`
+
+    _ = put_driver("ann", 0, 0, blocked: true)
+    _ = set_clock(87_300)
+    again = ask("pump-a", "a1", "ann", 150)
+    expect again.status() == 200 and again.body == first.body.replace("open", "expired")
+    expect outcome(ask("pump-a", "a1", "ann", 100)) == "409 ref_conflict"
+    expect outcome(ask("pump-a", "a1", "nobody", 150)) == "409 ref_conflict"
+
+    // Another pump's ref, or one in another case, is a new request.
+    expect outcome(ask("pump-b", "a1", "ann", 150)) == "409 blocked"
+    expect outcome(ask("pump-a", "A1", "ann", 150)) == "409 blocked"
+  })
+}
+
+test "R7: a refused request gets the first reason, and uses up neither its ref nor an id" {
+  with_server(() => {
+    _ = put_driver("bo", 100, 100)
+    for n in 1..=32 { expect ask("pump-a", "b{n}", "bo", 1).int_at("id") == n }
+
+    expect outcome(ask("pump-a", "a1", "ann", 5)) == "404 not_found"
+    _ = put_driver("ann", 0, 0, blocked: true)
+    expect outcome(ask("pump-a", "a1", "ann", 5)) == "409 blocked"
+    _ = put_driver("ann", 0, 0)
+    expect outcome(ask("pump-a", "a1", "ann", 5)) == "409 daily_fills"
+    _ = put_driver("ann", 0, 1)
+    expect outcome(ask("pump-a", "a1", "ann", 5)) == "409 daily_volume"
+    _ = put_driver("ann", 9, 1)
+    expect outcome(ask("pump-a", "a1", "ann", 5)) == "409 too_many_open"
+    _ = set_clock(900)
+    expect ask("pump-a", "a1", "ann", 6).int_at("id") == 33
+  })
+}
+
+test "only a pump asks for a hold, with a valid ref, driver and volume" {
+  with_server(() => {
+    _ = put_driver("ann", 10_000_000, 9)
+    for name in ["admin", "ann"] { expect outcome(ask(name, "a1", "ann", 1)) == "403 forbidden" }
+    for ml in [0, 2_000_001] {
+      expect outcome(ask("pump-a", "a1", "ann", ml)) == "400 malformed"
+    }
+
+    for name in ["", "a b", "a".repeat(65)] {
+      expect outcome(ask("pump-a", name, "ann", 1)) == "400 malformed"
+      expect outcome(ask("pump-a", "a1", name, 1)) == "400 malformed"
+    }
+
+    expect outcome(client("pump-a").post("/holds", `{"ref":"","driver":1}`)) == "400 missing_field"
+    expect ask("pump-a", "a".repeat(64), "ann", 2_000_000).int_at("granted_ml") == 2_000_000
+  })
+}
+
+test "an idempotency-key header means nothing" {
+  with_server(() => {
+    _ = put_driver("ann", 100, 9)
+    pump = client("pump-a").with_header("idempotency-key", "same")
+    expect pump.post("/holds", `{"ref":"a1","driver":"ann","ml":1}`).status() == 201
+    expect pump.post("/holds", `{"ref":"a1","driver":"ann","ml":1}`).status() == 200
+    expect pump.post("/holds", `{"ref":"a2","driver":"ann","ml":1}`).status() == 201
   })
 }

@@ -11,9 +11,11 @@ pub table Refusal    | status: u16 {
   missing_field      | 400
   clock_backward     | 409
   clock_jump         | 409
+  ref_conflict       | 409
   blocked            | 409
   daily_fills        | 409
   daily_volume       | 409
+  too_many_open      | 409
   full               | 409
   already_settled    | 409
   cancelled          | 409

@@ -4,12 +4,13 @@ import server/http { Later, Request, Response, SignedIn }
 import server/rules
 import server/verbs { Verbs }
 import ./allowance { Settings }
-import ./callers { Manager, ManagerOrThatDriver }
+import ./callers { Manager, ManagerOrThatDriver, Pump }
 import ./clock { Time }
-import ./fleet
+import ./fleet { HoldRequest }
+import ./holds { Hold, HoldState }
 import ./refusal { Refusal }
 import ./state { State, database }
-import ./values { DailyFills, DailyVolume }
+import ./values { DailyFills, DailyVolume, Name, Volume }
 import ./wire { integer, valid }
 
 pub fn add_routes(edit router: http.Router<Text>) {
@@ -20,6 +21,7 @@ pub fn add_routes(edit router: http.Router<Text>) {
   router.write("PUT /clock", set_clock)
   router.write("PUT /drivers/:name", put_driver)
   router.read("GET /drivers/:name", show_driver)
+  router.write("POST /holds", request_hold)
 }
 
 // Makes one change to the data, which is on disk before the answer is sent. A refusal saves
@@ -81,4 +83,52 @@ fn put_driver(by: Manager, request: Request, name: Later<Text>, sent: SettingsSe
 fn show_driver(_: ManagerOrThatDriver, request: Request, name: Later<Text>) -> DriverReply {
   driver = wire.name_in(name)
   driver_reply(driver, look_up(request, state => fleet.settings_of(state, driver)))
+}
+
+data HoldReply {
+  id: Int,
+  pump: Text,
+  ref: Text,
+  driver: Text,
+  asked_ml: Int,
+  granted_ml: Int,
+  day: Int,
+  created_at: Int,
+  expires_at: Int,
+  state: HoldState,
+  settled_ml: Int?,
+  settled_at: Int?,
+  late: Bool,
+}
+
+HoldReply is Json { writes_null = true }
+
+fn hold_reply(hold: Hold, now: Time) -> HoldReply {
+  settlement = hold.settlement()
+  HoldReply {
+    id: hold.id,
+    pump: hold.pump,
+    ref: hold.ref,
+    driver: hold.driver,
+    asked_ml: hold.asked_ml,
+    granted_ml: hold.granted_ml,
+    day: hold.day(),
+    created_at: hold.created_at,
+    expires_at: hold.expires_at(),
+    state: hold.state_at(now),
+    settled_ml: settlement?.ml,
+    settled_at: settlement?.at,
+    late: settlement?.late else false,
+  }
+}
+
+data HoldSent is Json { ref: Name, driver: Name, ml: json.Number }
+
+fn request_hold(by: Pump, request: Request, sent: HoldSent) -> Response {
+  ml = valid(Volume.of(integer(sent.ml)))
+  asked = HoldRequest { pump: by.caller.id, ref: sent.ref, driver: sent.driver, ml }
+  save(request, by.caller, state => match fleet.request_hold(edit state, asked) {
+    :created(hold) => http.json_of(201, hold_reply(hold, state.now))
+    :repeated(hold) => http.json_of(200, hold_reply(hold, state.now))
+  })
 }

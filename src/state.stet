@@ -3,20 +3,44 @@ import server/saved_state { Tx }
 import server/store
 import ./allowance { Settings }
 import ./clock { Time }
+import ./holds { Hold }
+import ./values { HoldId }
 
 pub type State {
   pub now: Time = 0,
-  pub drivers: store.Table<Text, Settings> = store.Table(),  // by name
+  pub drivers: store.Table<Text, Settings> = store.Table(),                        // by name
+  pub holds: store.Table<Int, Hold, store.InMemory, HoldIndexes> = store.Table(),  // by id
+  pub last_id: HoldId = 0,
 }
 
 pub State is store.Tables
 
 pub const database = saved_state.Database<State>.new()
 
+// Usage and the limits are counted from these, so there's no running total to get out of step.
+pub data HoldIndexes {
+  ref: store.Index<(Text, Text)>,  // (pump, ref)
+
+  // (pump, expires_at), for the holds that are open or expired.
+  pending: store.Index<(Text, Int)>,
+
+  // (driver, day), for the holds that a tally has to read. A day can have any number of cancelled
+  // holds, but at most 100 others for each 900 seconds.
+  uncancelled: store.Index<(Text, Int)>,
+}
+
+HoldIndexes is store.Indexes<Int, Hold> {
+  fn add_keys(edit self, _id: Int, hold: Hold) {
+    @ref.add_unique((hold.pump, hold.ref))
+    if hold.outcome is :pending { @pending.add((hold.pump, hold.expires_at())) }
+    if hold.outcome is not :cancelled { @uncancelled.add((hold.driver, hold.day())) }
+  }
+}
+
 pub State is saved_state.Stored {
   // This runs after every change. If a rule is broken, nothing is saved.
   fn rules(before: State, after: State, edit tx: Tx) {
-    State { now, drivers } = after
+    State { now, drivers, holds, last_id } = after
 
     kept_time = tx.keeps_rule("time never goes back", before.now <= now)
     proved require kept_time
@@ -24,5 +48,13 @@ pub State is saved_state.Stored {
     none_removed = drivers.all_changes(before.drivers, (_, _, settings) => settings is not none)
     kept_drivers = tx.keeps_rule("a driver is never deleted", none_removed)
     proved require kept_drivers
+
+    ids_are_new = holds.all_changes(before.holds, (id, old_hold, new_hold) => {
+      hold = new_hold else return true
+      old_hold is not none or (hold.id == id and before.last_id < id <= last_id)
+    })
+
+    kept_ids = tx.keeps_rule("an id is never reused", ids_are_new and before.last_id <= last_id)
+    proved require kept_ids
   }
 }
