@@ -3,16 +3,7 @@
 import server/http { Later, SignedIn }
 import server/verbs { NoDatabase }
 import ./refusal { Refusal }
-
-pub type Role = manager | pump | driver
-
-pub fn role_of(name: Str) -> Role {
-  if name == "admin" { :manager } else if name.starts_with("pump-") { :pump } else { :driver }
-}
-
-expect role_of("admin") == :manager
-expect role_of(each("pump-a", "pump-")) == :pump
-expect role_of(each("ann", "Admin", "admin-2", "pump", "Pump-a")) == :driver
+import ./roles { role_of }
 
 pub check Manager { pub readonly caller: SignedIn<Text> }
 
@@ -31,6 +22,16 @@ pub Pump is verbs.Caller<Text> {
   fn admit(take by: SignedIn<Text>, _given: (), edit _tx: NoDatabase) -> Pump {
     if role_of(by.id) != :pump { fail Refusal.forbidden.as_error() }
     Pump { caller: by }
+  }
+}
+
+pub check ManagerOrPump { pub readonly caller: SignedIn<Text> }
+
+pub ManagerOrPump is verbs.Caller<Text> {
+  checks = ["not a driver"]
+  fn admit(take by: SignedIn<Text>, _given: (), edit _tx: NoDatabase) -> ManagerOrPump {
+    if role_of(by.id) == :driver { fail Refusal.forbidden.as_error() }
+    ManagerOrPump { caller: by }
   }
 }
 

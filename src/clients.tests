@@ -37,3 +37,9 @@ pub fn ask(pump: Str, ref: Str, driver: Str, ml: Int) -> Reply {
   body = json.object().put("ref", ref).put("driver", driver).put("ml", ml)
   client(pump).post("/holds", body.finish())
 }
+
+pub fn settle(pump: Str, id: Int, ml: Int) -> Reply {
+  client(pump).post("/holds/{id}/settle", json.object().put("ml", ml).finish())
+}
+
+pub fn cancel(caller: Str, id: Int) -> Reply { client(caller).post("/holds/{id}/cancel", "") }

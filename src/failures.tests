@@ -72,3 +72,22 @@ test "a name in the path is 1 to 64 letters, digits and hyphens" {
     }
   })
 }
+
+test "an id is decimal digits, up to 2^53 - 1" {
+  with_server(() => {
+    pump = client("pump-a")
+    for id in ["0", "007", "9007199254740991"] {
+      expect outcome(pump.get("/holds/{id}")) == "404 not_found"
+    }
+
+    for id in ["9007199254740992", "9".repeat(30), "-0", "+1", "1.0", "1e1", "1_0", "x", "%ff"] {
+      expect outcome(pump.get("/holds/{id}")) == "400 malformed"
+      expect outcome(pump.post("/holds/{id}/cancel", "")) == "400 malformed"
+      expect outcome(pump.post("/holds/{id}/settle", `{"ml":1}`)) == "400 malformed"
+      expect outcome(pump.post("/holds/{id}/settle", `{}`)) == "400 missing_field"
+    }
+
+    expect outcome(pump.post("/holds/1/settle", `{"ml":0}`)) == "400 malformed"
+    expect outcome(pump.post("/holds/1/cancel", " ".repeat(4097))) == "413 too_large"
+  })
+}

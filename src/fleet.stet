@@ -3,8 +3,9 @@ import ./allowance { Settings, Tally }
 import ./clock { Day, Time }
 import ./holds { Hold }
 import ./refusal { Refusal }
+import ./roles
 import ./state { State }
-import ./values { Name, Volume }
+import ./values { HoldId, Name, Volume }
 
 // The most that the service keeps. Tests pass smaller ones.
 pub data Limits {
@@ -73,4 +74,31 @@ fn require_room(state: State, pump: Str, limits: Limits) {
 
   of_pump = state.holds.all_by(it => it.ref).under(pump).count()
   if of_pump >= limits.holds_per_pump or state.holds.size() >= limits.holds { fail Refusal.full }
+}
+
+// Every call that names a hold finds it here. Someone else's hold is as good as absent (R14).
+pub fn hold_for(state: State, caller: Str, id: HoldId) -> Hold {
+  claim if succeeds {
+    caller == "admin" or caller == result.pump or caller == result.driver
+  }
+
+  claim if succeeds { state.holds.row(id) == some(result) }
+
+  hold = state.holds.get(id) else fail Refusal.not_found
+  if not roles.may_address(caller, hold) { fail Refusal.not_found }
+  hold
+}
+
+pub fn settle(edit state: State, caller: Str, id: HoldId, ml: Volume) -> Hold {
+  (verdict, settled) = holds.settle(hold_for(state, caller, id), ml, state.now)
+  if verdict is :refused(refusal) { fail refusal }
+  state.holds.put(id, settled)
+  settled
+}
+
+pub fn cancel(edit state: State, caller: Str, id: HoldId) -> Hold {
+  (verdict, cancelled) = holds.cancel(hold_for(state, caller, id))
+  if verdict is :refused(refusal) { fail refusal }
+  state.holds.put(id, cancelled)
+  cancelled
 }

@@ -1,6 +1,6 @@
 // The spec's rules, tried through the routes.
 import server/scenarios { anonymous, wait }
-import ./clients { ask, client, outcome, put_driver, set_clock, with_server }
+import ./clients { ask, cancel, client, outcome, put_driver, set_clock, settle, with_server }
 
 with scenarios
 
@@ -119,5 +119,56 @@ test "an idempotency-key header means nothing" {
     expect pump.post("/holds", `{"ref":"a1","driver":"ann","ml":1}`).status() == 201
     expect pump.post("/holds", `{"ref":"a1","driver":"ann","ml":1}`).status() == 200
     expect pump.post("/holds", `{"ref":"a2","driver":"ann","ml":1}`).status() == 201
+  })
+}
+
+test "R9, R10: a settlement is recorded in full whatever the caps now say, and only once" {
+  with_server(() => {
+    _ = put_driver("ann", 100, 1)
+    _ = ask("pump-a", "a1", "ann", 100)
+    _ = put_driver("ann", 0, 0, blocked: true)
+    _ = set_clock(899)
+    first = settle("pump-a", 1, 2_000_000)
+    expect first.contains(`"state":"settled","settled_ml":2000000,"settled_at":899,"late":false`)
+
+    _ = set_clock(5_000)
+    expect settle("pump-a", 1, 2_000_000).body == first.body
+    expect outcome(settle("pump-a", 1, 100)) == "409 already_settled"
+    expect outcome(cancel("admin", 1)) == "409 already_settled"
+    expect client("ann").get("/holds/1").body == first.body
+  })
+}
+
+test "R11: cancelling frees the allowance, and the hold can't then be settled" {
+  with_server(() => {
+    _ = put_driver("ann", 100, 1)
+    _ = ask("pump-a", "a1", "ann", 100)
+    _ = set_clock(each(0, 900))
+    first = cancel(each("admin", "pump-a"), 1)
+    expect first.text_at("state") == "cancelled"
+    expect client("pump-a").post("/holds/1/cancel", "not JSON").body == first.body
+    expect outcome(settle("pump-a", 1, 100)) == "409 cancelled"
+    expect ask("pump-a", "a2", "ann", 100).int_at("granted_ml") == 100
+  })
+}
+
+test "R14: a role that isn't listed is forbidden, and someone else's hold isn't found" {
+  with_server(() => {
+    for (driver, ref) in [("ann", "a1"), ("pump-b", "a2")] {
+      _ = put_driver(driver, 100, 1)
+      _ = ask("pump-a", ref, driver, 100)
+    }
+
+    for name in ["admin", "pump-a", "ann"] { expect outcome(client(name).get("/holds/1")) == "200" }
+    expect outcome(client("bo").get("/holds/1")) == "404 not_found"
+    for name in ["admin", "ann"] { expect outcome(settle(name, 1, 5)) == "403 forbidden" }
+    expect outcome(cancel("ann", 1)) == "403 forbidden"
+
+    // The second hold's driver has this pump's name, and there's no third hold.
+    for id in 1..=3 {
+      expect outcome(client("pump-b").get("/holds/{id}")) == "404 not_found"
+      expect outcome(settle("pump-b", id, 5)) == "404 not_found"
+      expect outcome(cancel("pump-b", id)) == "404 not_found"
+    }
   })
 }

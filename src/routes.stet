@@ -4,7 +4,7 @@ import server/http { Later, Request, Response, SignedIn }
 import server/rules
 import server/verbs { Verbs }
 import ./allowance { Settings }
-import ./callers { Manager, ManagerOrThatDriver, Pump }
+import ./callers { Manager, ManagerOrPump, ManagerOrThatDriver, Pump }
 import ./clock { Time }
 import ./fleet { HoldRequest }
 import ./holds { Hold, HoldState }
@@ -22,6 +22,9 @@ pub fn add_routes(edit router: http.Router<Text>) {
   router.write("PUT /drivers/:name", put_driver)
   router.read("GET /drivers/:name", show_driver)
   router.write("POST /holds", request_hold)
+  router.read("GET /holds/:id", show_hold)
+  router.write("POST /holds/:id/settle", settle)
+  router.write("POST /holds/:id/cancel", cancel)
 }
 
 // Makes one change to the data, which is on disk before the answer is sent. A refusal saves
@@ -130,5 +133,29 @@ fn request_hold(by: Pump, request: Request, sent: HoldSent) -> Response {
   save(request, by.caller, state => match fleet.request_hold(edit state, asked) {
     :created(hold) => http.json_of(201, hold_reply(hold, state.now))
     :repeated(hold) => http.json_of(200, hold_reply(hold, state.now))
+  })
+}
+
+fn show_hold(caller: SignedIn<Text>, request: Request, id: Later<Text>) -> HoldReply {
+  hold_id = wire.id_in(id)
+  look_up(request, state => hold_reply(fleet.hold_for(state, caller.id, hold_id), state.now))
+}
+
+data SettlementSent is Json { ml: json.Number }
+
+fn settle(by: Pump, request: Request, id: Later<Text>, sent: SettlementSent) -> Response {
+  hold_id = wire.id_in(id)
+  ml = valid(Volume.of(integer(sent.ml)))
+  save(request, by.caller, state => {
+    hold = fleet.settle(edit state, by.caller.id, hold_id, ml)
+    http.json_of(200, hold_reply(hold, state.now))
+  })
+}
+
+fn cancel(by: ManagerOrPump, request: Request, id: Later<Text>) -> Response {
+  hold_id = wire.id_in(id)
+  save(request, by.caller, state => {
+    hold = fleet.cancel(edit state, by.caller.id, hold_id)
+    http.json_of(200, hold_reply(hold, state.now))
   })
 }

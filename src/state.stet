@@ -56,5 +56,14 @@ pub State is saved_state.Stored {
 
     kept_ids = tx.keeps_rule("an id is never reused", ids_are_new and before.last_id <= last_id)
     proved require kept_ids
+
+    ends_once = holds.all_changes(before.holds, (_, old_hold, new_hold) => {
+      was = old_hold else return true
+      hold = new_hold else return true
+      was.outcome is :pending and hold == Hold { ..was, outcome: hold.outcome }
+    })
+
+    kept_outcomes = tx.keeps_rule("a hold changes only by ending, and only once", ends_once)
+    proved require kept_outcomes
   }
 }

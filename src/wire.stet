@@ -3,7 +3,7 @@ import error
 import json
 import server/http { Later, Request, Response }
 import ./refusal { Refusal }
-import ./values { Name }
+import ./values { HoldId, Name }
 
 // Unwraps what a type's `of` returned, as in `valid(Name.of(text))`.
 pub fn valid<T: Owned>(take value: T?) -> T { value else fail Refusal.malformed.as_error() }
@@ -14,6 +14,11 @@ pub fn integer(number: json.Number) -> Int { valid(number.source.to_int()) }
 
 // Reads a name from the path. It's a Later, since a body's missing field is reported first.
 pub fn name_in(segment: Later<Text>) -> Name { valid(Name.of(segment.read())) }
+
+pub fn id_in(segment: Later<Text>) -> HoldId { valid(HoldId.of(digits(segment.read()))) }
+
+// A number in a URL has only decimal digits, and so no sign.
+pub fn digits(text: Str) -> Int { valid(text.parse_digits(10)) }
 
 // The spec's order of refusals begins with 401, 404 and 405. `run` goes on to 403 and 413.
 pub data SpecOrder {}
