@@ -1,6 +1,6 @@
 // The spec's table of failures: what's refused, and which check comes first.
 import server/scenarios { anonymous }
-import ./clients { client, outcome, with_server }
+import ./clients { client, outcome, put_driver, with_server }
 
 with scenarios
 
@@ -89,5 +89,35 @@ test "an id is decimal digits, up to 2^53 - 1" {
 
     expect outcome(pump.post("/holds/1/settle", `{"ml":0}`)) == "400 malformed"
     expect outcome(pump.post("/holds/1/cancel", " ".repeat(4097))) == "413 too_large"
+  })
+}
+
+test "usage and lists check the caller, then the query, and then that the driver exists" {
+  with_server(() => {
+    path = "/drivers/ann/{each("usage", "holds")}"
+    ann = client("ann")
+    for name in ["bo", "pump-a"] {
+      expect outcome(client(name).get("{path}?day=x")) == "403 forbidden"
+    }
+
+    for day in ["", "47483", "-0", "%2B1", "+1", "1.0", "x", "%ff", "1&day=1"] {
+      expect outcome(ann.get("{path}?day={day}")) == "400 malformed"
+    }
+
+    expect outcome(ann.get("{path}?day=47482")) == "404 not_found"
+    _ = put_driver("ann", 1, 1)
+    expect outcome(ann.get("{path}?day=47482&x=%zz&x=1&%ff")) == "200"
+  })
+}
+
+test "`after` is read as an id, and only by the list" {
+  with_server(() => {
+    _ = put_driver("ann", 1, 1)
+    ann = client("ann")
+    expect outcome(ann.get("/drivers/ann/holds?after=9007199254740991")) == "200"
+    for after in ["", "9007199254740992", "-1", "x"] {
+      expect outcome(ann.get("/drivers/ann/holds?after={after}")) == "400 malformed"
+      expect outcome(ann.get("/drivers/ann/usage?after={after}")) == "200"
+    }
   })
 }

@@ -35,6 +35,20 @@ pub fn usage(state: State, driver: Str, day: Day) -> Tally {
   allowance.tally(uncancelled, driver, day, state.now)
 }
 
+const page_size = 100
+
+pub data Page { holds: List<Hold>, next: HoldId? }
+
+// Returns the first of a driver's holds of a day whose ids are above `after` (R12).
+pub fn list_holds(state: State, driver: Name, day: Day, after: HoldId) -> Page {
+  _ = settings_of(state, driver)
+  matching = state.holds.all_with_key(it => it.driver_day, (driver, day)).after(after)
+  var found = matching.limit(page_size + 1).values()
+  if found.size <= page_size { return Page { holds: found, next: none } }
+  found.truncate(page_size)
+  Page { next: found.last()?.id, holds: found }
+}
+
 pub data HoldRequest { pump: Text, ref: Name, driver: Name, ml: Volume }
 pub type Placed = created(Hold) | repeated(Hold)
 
@@ -47,7 +61,7 @@ pub fn request_hold(edit state: State, asked: HoldRequest, limits: Limits = Limi
   }
 
   settings = settings_of(state, driver)
-  granted_ml = match allowance.grant(settings, usage(state, driver, clock.day_of(state.now)), ml) {
+  granted_ml = match allowance.grant(settings, usage(state, driver, state.today()), ml) {
     :granted(volume) => volume
     :refused(refusal) => fail refusal
   }

@@ -172,3 +172,45 @@ test "R14: a role that isn't listed is forbidden, and someone else's hold isn't 
     }
   })
 }
+
+test "R4, R5: a hold counts toward the day of its creation, against the present cap" {
+  with_server(() => {
+    ann = client("ann")
+    _ = put_driver("ann", 100, 1)
+    _ = set_clock(86_000)
+    _ = ask("pump-a", "a1", "ann", 100)
+    _ = set_clock(86_500)
+    expect ann.get("/drivers/ann/usage?day=0").int_at("held_ml") == 100
+    expect settle("pump-a", 1, 90).json_at("late") == "false"
+
+    _ = put_driver("ann", 80, 1)
+    expect ann.get("/drivers/ann/usage?day=0").body
+      == `{"driver":"ann","day":0,"settled_ml":90,"held_ml":0,"fills":1,"available_ml":0,"over_ml":10}`
+    expect ann.get("/drivers/ann/usage").body
+      == `{"driver":"ann","day":1,"settled_ml":0,"held_ml":0,"fills":0,"available_ml":80,"over_ml":0}`
+    expect ann.get("/drivers/ann/holds").body == `{"holds":[],"next":null}`
+    expect ann.get("/drivers/ann/holds?day=0").json_at("holds.0") == ann.get("/holds/1").body
+  })
+}
+
+test "R12: a list has at most 100 holds, and a next only if more match" {
+  with_server(() => {
+    for driver in ["ann", "bo"] { _ = put_driver(driver, 100, 1) }
+    for id in 1..=101 {
+      _ = ask("pump-a", "a{id}", "ann", 1)
+      _ = cancel("pump-a", id)
+    }
+
+    expect ask("pump-a", "b1", "bo", 1).status() == 201
+
+    ann = client("ann")
+    first = ann.get("/drivers/ann/holds")
+    expect first.int_at("holds.size") == 100 and first.int_at("next") == 100
+    for at in 0..100 { expect first.int_at("holds.{at}.id") == at + 1 }
+
+    rest = ann.get("/drivers/ann/holds?after=100")
+    expect rest.int_at("holds.size") == 1 and rest.json_at("next") == "null"
+    exactly_100 = ann.get("/drivers/ann/holds?after=1")
+    expect exactly_100.int_at("holds.size") == 100 and exactly_100.json_at("next") == "null"
+  })
+}

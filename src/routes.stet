@@ -5,7 +5,7 @@ import server/rules
 import server/verbs { Verbs }
 import ./allowance { Settings }
 import ./callers { Manager, ManagerOrPump, ManagerOrThatDriver, Pump }
-import ./clock { Time }
+import ./clock { Day, Time }
 import ./fleet { HoldRequest }
 import ./holds { Hold, HoldState }
 import ./refusal { Refusal }
@@ -21,6 +21,8 @@ pub fn add_routes(edit router: http.Router<Text>) {
   router.write("PUT /clock", set_clock)
   router.write("PUT /drivers/:name", put_driver)
   router.read("GET /drivers/:name", show_driver)
+  router.read("GET /drivers/:name/usage", show_usage)
+  router.read("GET /drivers/:name/holds", list_holds)
   router.write("POST /holds", request_hold)
   router.read("GET /holds/:id", show_hold)
   router.write("POST /holds/:id/settle", settle)
@@ -86,6 +88,67 @@ fn put_driver(by: Manager, request: Request, name: Later<Text>, sent: SettingsSe
 fn show_driver(_: ManagerOrThatDriver, request: Request, name: Later<Text>) -> DriverReply {
   driver = wire.name_in(name)
   driver_reply(driver, look_up(request, state => fleet.settings_of(state, driver)))
+}
+
+// With `null_is_none` off, `?day=` is malformed, and doesn't mean today.
+data DayWanted { day: Text? }
+DayWanted is http.Query { null_is_none = false }
+
+fn DayWanted.read(self) -> Day? { wire.day(try @day) }
+
+data UsageReply is Json {
+  driver: Text,
+  day: Int,
+  settled_ml: Int,
+  held_ml: Int,
+  fills: Int,
+  available_ml: Int,
+  over_ml: Int,
+}
+
+fn show_usage(
+  _: ManagerOrThatDriver,
+  request: Request,
+  name: Later<Text>,
+  wanted: DayWanted,
+) -> UsageReply {
+  driver = wire.name_in(name)
+  wanted_day = wanted.read()
+  look_up(request, state => {
+    daily_ml = fleet.settings_of(state, driver).daily_ml
+    day = wanted_day else state.today()
+    used = fleet.usage(state, driver, day)
+    UsageReply {
+      driver,
+      day,
+      settled_ml: used.settled_ml,
+      held_ml: used.held_ml,
+      fills: used.fills,
+      available_ml: used.available_ml(daily_ml),
+      over_ml: used.over_ml(daily_ml),
+    }
+  })
+}
+
+data PageWanted is http.Query { after: Text = "0" }
+
+data PageReply { holds: List<HoldReply>, next: Int? }
+PageReply is Json { writes_null = true }
+
+fn list_holds(
+  _: ManagerOrThatDriver,
+  request: Request,
+  name: Later<Text>,
+  wanted: DayWanted,
+  page_wanted: PageWanted,
+) -> PageReply {
+  driver = wire.name_in(name)
+  wanted_day = wanted.read()
+  after = wire.hold_id(page_wanted.after)
+  look_up(request, state => {
+    page = fleet.list_holds(state, driver, wanted_day else state.today(), after)
+    PageReply { holds: page.holds.map(hold => hold_reply(hold, state.now)), next: page.next }
+  })
 }
 
 data HoldReply {

@@ -2,7 +2,7 @@
 import server/saved_state { Tx }
 import server/store
 import ./allowance { Settings }
-import ./clock { Time }
+import ./clock { Day, Time }
 import ./holds { Hold }
 import ./values { HoldId }
 
@@ -15,11 +15,14 @@ pub type State {
 
 pub State is store.Tables
 
+pub fn State.today(self) -> Day { clock.day_of(@now) }
+
 pub const database = saved_state.Database<State>.new()
 
 // Usage and the limits are counted from these, so there's no running total to get out of step.
 pub data HoldIndexes {
   ref: store.Index<(Text, Text)>,  // (pump, ref)
+  driver_day: store.Index<(Text, Int)>,
 
   // (pump, expires_at), for the holds that are open or expired.
   pending: store.Index<(Text, Int)>,
@@ -32,6 +35,7 @@ pub data HoldIndexes {
 HoldIndexes is store.Indexes<Int, Hold> {
   fn add_keys(edit self, _id: Int, hold: Hold) {
     @ref.add_unique((hold.pump, hold.ref))
+    @driver_day.add((hold.driver, hold.day()))
     if hold.outcome is :pending { @pending.add((hold.pump, hold.expires_at())) }
     if hold.outcome is not :cancelled { @uncancelled.add((hold.driver, hold.day())) }
   }

@@ -2,6 +2,7 @@
 import error
 import json
 import server/http { Later, Request, Response }
+import ./clock { Day }
 import ./refusal { Refusal }
 import ./values { HoldId, Name }
 
@@ -15,10 +16,14 @@ pub fn integer(number: json.Number) -> Int { valid(number.source.to_int()) }
 // Reads a name from the path. It's a Later, since a body's missing field is reported first.
 pub fn name_in(segment: Later<Text>) -> Name { valid(Name.of(segment.read())) }
 
-pub fn id_in(segment: Later<Text>) -> HoldId { valid(HoldId.of(digits(segment.read()))) }
+pub fn id_in(segment: Later<Text>) -> HoldId { hold_id(segment.read()) }
+
+pub fn hold_id(text: Str) -> HoldId { valid(HoldId.of(digits(text))) }
+
+pub fn day(text: Str) -> Day { valid(Day.of(digits(text))) }
 
 // A number in a URL has only decimal digits, and so no sign.
-pub fn digits(text: Str) -> Int { valid(text.parse_digits(10)) }
+fn digits(text: Str) -> Int { valid(text.parse_digits(10)) }
 
 // The spec's order of refusals begins with 401, 404 and 405. `run` goes on to 403 and 413.
 pub data SpecOrder {}
