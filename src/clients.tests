@@ -43,3 +43,16 @@ pub fn settle(pump: Str, id: Int, ml: Int) -> Reply {
 }
 
 pub fn cancel(caller: Str, id: Int) -> Reply { client(caller).post("/holds/{id}/cancel", "") }
+
+pub fn purge(before_day: Int) -> Reply {
+  client("admin").post("/purge", json.object().put("before_day", before_day).finish())
+}
+
+// Moves the time to the start of `day`, in steps that are short enough.
+pub fn advance_to_day(day: Int) {
+  for step in client("admin").get("/clock").int_at("day") + 1..day by 30 {
+    expect set_clock(step * 86_400).status() == 200
+  }
+
+  expect set_clock(day * 86_400).status() == 200
+}

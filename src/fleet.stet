@@ -31,6 +31,7 @@ pub fn put_driver(edit state: State, name: Name, settings: Settings, limits: Lim
 }
 
 pub fn usage(state: State, driver: Str, day: Day) -> Tally {
+  if state.is_purged(day) { return Tally {} }
   uncancelled = state.holds.all_with_key(it => it.uncancelled, (driver, day)).values()
   allowance.tally(uncancelled, driver, day, state.now)
 }
@@ -42,6 +43,7 @@ pub data Page { holds: List<Hold>, next: HoldId? }
 // Returns the first of a driver's holds of a day whose ids are above `after` (R12).
 pub fn list_holds(state: State, driver: Name, day: Day, after: HoldId) -> Page {
   _ = settings_of(state, driver)
+  if state.is_purged(day) { return Page { holds: [], next: none } }
   matching = state.holds.all_with_key(it => it.driver_day, (driver, day)).after(after)
   var found = matching.limit(page_size + 1).values()
   if found.size <= page_size { return Page { holds: found, next: none } }
@@ -55,7 +57,8 @@ pub type Placed = created(Hold) | repeated(Hold)
 // Answers a pump's request for a hold (R6 to R8).
 pub fn request_hold(edit state: State, asked: HoldRequest, limits: Limits = Limits {}) -> Placed {
   HoldRequest { pump, ref, driver, ml } = asked
-  if state.holds.find(it => it.ref, (pump, ref)) is some((_, first)) {
+  same_ref = state.holds.find(it => it.ref, (pump, ref))
+  if same_ref is some((_, first)) and not state.is_purged(first.day()) {
     if first.driver != driver or first.asked_ml != ml { fail Refusal.ref_conflict }
     return :repeated(first)
   }
@@ -79,6 +82,7 @@ pub fn request_hold(edit state: State, asked: HoldRequest, limits: Limits = Limi
   }
 
   state.holds.insert(hold.id, hold)
+  if same_ref is some((purged_id, _)) { state.holds.remove(purged_id) }  // to keep refs unique
   :created(hold)
 }
 
@@ -86,8 +90,13 @@ fn require_room(state: State, pump: Str, limits: Limits) {
   open = state.holds.all_by(it => it.pending).under(pump).after((pump, state.now)).count()
   if open >= limits.open_per_pump { fail Refusal.too_many_open }
 
-  of_pump = state.holds.all_by(it => it.ref).under(pump).count()
-  if of_pump >= limits.holds_per_pump or state.holds.size() >= limits.holds { fail Refusal.full }
+  of_pump =
+    state.holds.all_by(it => it.pump_day).under(pump).from((pump, state.first_kept_day)).count()
+  if of_pump >= limits.holds_per_pump or stored_holds(state) >= limits.holds { fail Refusal.full }
+}
+
+fn stored_holds(state: State) -> Size {
+  state.holds.all_by(it => it.day).from(state.first_kept_day).count()
 }
 
 // Every call that names a hold finds it here. Someone else's hold is as good as absent (R14).
@@ -99,7 +108,7 @@ pub fn hold_for(state: State, caller: Str, id: HoldId) -> Hold {
   claim if succeeds { state.holds.row(id) == some(result) }
 
   hold = state.holds.get(id) else fail Refusal.not_found
-  if not roles.may_address(caller, hold) { fail Refusal.not_found }
+  if state.is_purged(hold.day()) or not roles.may_address(caller, hold) { fail Refusal.not_found }
   hold
 }
 
@@ -115,4 +124,14 @@ pub fn cancel(edit state: State, caller: Str, id: HoldId) -> Hold {
   if verdict is :refused(refusal) { fail refusal }
   state.holds.put(id, cancelled)
   cancelled
+}
+
+const days_kept = 90
+
+// Purges the holds of the days before `before_day`, and returns how many there were (R13).
+pub fn purge(edit state: State, before_day: Day) -> Int {
+  if before_day > state.today() - days_kept { fail Refusal.too_recent }
+  stored_before = stored_holds(state)
+  state.first_kept_day = max(state.first_kept_day, before_day)
+  stored_before - stored_holds(state)
 }

@@ -38,3 +38,16 @@ test "the limits on holds refuse a new one, and never a repeat" {
   expect ask(edit state, "pump-b", "3", Limits { ..limits, holds: 5 })
     is :created(Hold { id: 5, .. })
 }
+
+test "a purge makes room at once" {
+  limits = each(Limits { holds: 1 }, Limits { holds_per_pump: 1 })
+  var state = State {}
+  put_driver(edit state, "ann", roomy)
+  _ = ask(edit state, "pump-a", "1", limits)
+  set_clock(edit state, 91 * 86_400)
+  expect ask(edit state, "pump-a", "2", limits) fails :full
+
+  expect purge(edit state, 1) == 1
+  expect ask(edit state, "pump-a", each("1", "2"), limits) is :created(Hold { id: 2, .. })
+  expect ask(edit state, "pump-a", "3", limits) fails :full
+}

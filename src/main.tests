@@ -1,6 +1,8 @@
 // The spec's rules, tried through the routes.
 import server/scenarios { anonymous, wait }
-import ./clients { ask, cancel, client, outcome, put_driver, set_clock, settle, with_server }
+import ./clients {
+  advance_to_day, ask, cancel, client, outcome, purge, put_driver, set_clock, settle, with_server,
+}
 
 with scenarios
 
@@ -212,5 +214,36 @@ test "R12: a list has at most 100 holds, and a next only if more match" {
     expect rest.int_at("holds.size") == 1 and rest.json_at("next") == "null"
     exactly_100 = ann.get("/drivers/ann/holds?after=1")
     expect exactly_100.int_at("holds.size") == 100 and exactly_100.json_at("next") == "null"
+  })
+}
+
+test "R13: a purge removes old holds in every state, and frees their refs but not their ids" {
+  with_server(() => {
+    admin = client("admin")
+    _ = put_driver("ann", 100, 9)
+    for ref in ["a1", "a2", "a3"] { _ = ask("pump-a", ref, "ann", 10) }
+    _ = settle("pump-a", 1, 10)
+    _ = cancel("pump-a", 2)
+    expect outcome(purge(0)) == "409 too_recent"
+    advance_to_day(1)
+    _ = ask("pump-a", "a4", "ann", 10)
+
+    advance_to_day(91)
+    expect outcome(client("pump-a").post("/purge", `{"before_day":1}`)) == "403 forbidden"
+    expect outcome(purge(47_483)) == "400 malformed"
+    expect outcome(purge(2)) == "409 too_recent"
+    expect purge(1).body == `{"removed":3}`
+    for day in [1, 0] { expect purge(day).body == `{"removed":0}` }
+
+    for id in 1..=3 {
+      expect outcome(admin.get("/holds/{id}")) == "404 not_found"
+      expect outcome(settle("pump-a", id, 10)) == "404 not_found"
+      expect outcome(cancel("admin", id)) == "404 not_found"
+    }
+
+    expect admin.get("/drivers/ann/usage?day=0").int_at("settled_ml") == 0
+    expect admin.get("/drivers/ann/holds?day=0").int_at("holds.size") == 0
+    expect ask("pump-a", "a1", "ann", 20).int_at("id") == 5
+    expect settle("pump-a", 4, 10).json_at("late") == "true"
   })
 }

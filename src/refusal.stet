@@ -19,6 +19,7 @@ pub table Refusal    | status: u16 {
   full               | 409
   already_settled    | 409
   cancelled          | 409
+  too_recent         | 409
 }
 
 pub fn Refusal.as_error(self) -> error.Error { error.new(@status, code: "{self}") }

@@ -27,6 +27,7 @@ pub fn add_routes(edit router: http.Router<Text>) {
   router.read("GET /holds/:id", show_hold)
   router.write("POST /holds/:id/settle", settle)
   router.write("POST /holds/:id/cancel", cancel)
+  router.write("POST /purge", purge)
 }
 
 // Makes one change to the data, which is on disk before the answer is sent. A refusal saves
@@ -34,9 +35,11 @@ pub fn add_routes(edit router: http.Router<Text>) {
 inline fn save(
   request: Request,
   caller: SignedIn<Text>,
+  makes_room: Bool = false,
   change: pure fn(edit State) -> Response fails Refusal,
 ) -> Response {
-  database.write(request, rules.caller(caller).ignore_idempotency_key(), (state, _) => {
+  database.write(request, rules.caller(caller).ignore_idempotency_key(), (state, tx) => {
+    if makes_room { tx.allow_when_full() }
     change(edit state) catch refusal { fail refusal.as_error() }
   })
 }
@@ -220,5 +223,15 @@ fn cancel(by: ManagerOrPump, request: Request, id: Later<Text>) -> Response {
   save(request, by.caller, state => {
     hold = fleet.cancel(edit state, by.caller.id, hold_id)
     http.json_of(200, hold_reply(hold, state.now))
+  })
+}
+
+data PurgeSent is Json { before_day: json.Number }
+data PurgeReply is Json { removed: Int }
+
+fn purge(by: Manager, request: Request, sent: PurgeSent) -> Response {
+  before_day = valid(Day.of(integer(sent.before_day)))
+  save(request, by.caller, makes_room: true, state => {
+    http.json_of(200, PurgeReply { removed: fleet.purge(edit state, before_day) })
   })
 }

@@ -11,17 +11,25 @@ pub type State {
   pub drivers: store.Table<Text, Settings> = store.Table(),                        // by name
   pub holds: store.Table<Int, Hold, store.InMemory, HoldIndexes> = store.Table(),  // by id
   pub last_id: HoldId = 0,
+
+  // The holds of earlier days are purged. A purge has to be all or nothing, and a million rows are
+  // too many for one change, so it only moves this. Whatever reads `holds` has to skip those rows.
+  pub first_kept_day: Day = 0,
 }
 
 pub State is store.Tables
 
 pub fn State.today(self) -> Day { clock.day_of(@now) }
 
+pub fn State.is_purged(self, day: Day) -> Bool { day < @first_kept_day }
+
 pub const database = saved_state.Database<State>.new()
 
 // Usage and the limits are counted from these, so there's no running total to get out of step.
 pub data HoldIndexes {
   ref: store.Index<(Text, Text)>,  // (pump, ref)
+  day: store.Index<Int>,
+  pump_day: store.Index<(Text, Int)>,
   driver_day: store.Index<(Text, Int)>,
 
   // (pump, expires_at), for the holds that are open or expired.
@@ -35,6 +43,8 @@ pub data HoldIndexes {
 HoldIndexes is store.Indexes<Int, Hold> {
   fn add_keys(edit self, _id: Int, hold: Hold) {
     @ref.add_unique((hold.pump, hold.ref))
+    @day.add(hold.day())
+    @pump_day.add((hold.pump, hold.day()))
     @driver_day.add((hold.driver, hold.day()))
     if hold.outcome is :pending { @pending.add((hold.pump, hold.expires_at())) }
     if hold.outcome is not :cancelled { @uncancelled.add((hold.driver, hold.day())) }
@@ -44,7 +54,7 @@ HoldIndexes is store.Indexes<Int, Hold> {
 pub State is saved_state.Stored {
   // This runs after every change. If a rule is broken, nothing is saved.
   fn rules(before: State, after: State, edit tx: Tx) {
-    State { now, drivers, holds, last_id } = after
+    State { now, drivers, holds, last_id, first_kept_day } = after
 
     kept_time = tx.keeps_rule("time never goes back", before.now <= now)
     proved require kept_time
@@ -69,5 +79,18 @@ pub State is saved_state.Stored {
 
     kept_outcomes = tx.keeps_rule("a hold changes only by ending, and only once", ends_once)
     proved require kept_outcomes
+
+    purge_is_old = first_kept_day == before.first_kept_day
+      or before.first_kept_day < first_kept_day <= after.today() - 90
+    kept_recent = tx.keeps_rule("a purge is final, and spares the last 90 days", purge_is_old)
+    proved require kept_recent
+
+    only_purged = holds.all_changes(before.holds, (_, old_hold, new_hold) => {
+      was = old_hold else return true
+      new_hold is not none or was.day() < first_kept_day
+    })
+
+    kept_holds = tx.keeps_rule("only a purged hold is removed", only_purged)
+    proved require kept_holds
   }
 }
