@@ -11,6 +11,7 @@ import server/http
 import server/saved_state
 import ./routes
 import ./state { database }
+import ./sweeper
 import ./wire
 
 const host = "127.0.0.1"
@@ -31,7 +32,10 @@ pub fn main() {
         http_config,
         request => auth.by_token(request.bearer(), tokens),
         wire.render_error,
-        routes.add_routes,
+        router => {
+          routes.add_routes(edit router)
+          router.background(sweeper.run)
+        },
         store: database.upkeep(),
         order: wire.SpecOrder {},
       )

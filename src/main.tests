@@ -1,5 +1,5 @@
 // The spec's rules, tried through the routes.
-import server/scenarios { anonymous, wait }
+import server/scenarios { anonymous, becomes_true, stored_rows, wait }
 import ./clients {
   advance_to_day, ask, cancel, client, outcome, purge, put_driver, set_clock, settle, with_server,
 }
@@ -245,5 +245,23 @@ test "R13: a purge removes old holds in every state, and frees their refs but no
     expect admin.get("/drivers/ann/holds?day=0").int_at("holds.size") == 0
     expect ask("pump-a", "a1", "ann", 20).int_at("id") == 5
     expect settle("pump-a", 4, 10).json_at("late") == "true"
+  })
+}
+
+test "each purge's rows are swept from the disk, and no others" {
+  with_server(() => {
+    _ = put_driver("ann", 100, 9)
+    for day in 0..3 {
+      advance_to_day(day)
+      _ = ask("pump-a", "a{day}", "ann", 10)
+    }
+
+    advance_to_day(92)
+    for (before_day, left) in [(1, 2), (2, 1)] {
+      expect purge(before_day).int_at("removed") == 1
+      expect becomes_true(1s, () => stored_rows("holds").size == left)
+    }
+
+    expect outcome(client("ann").get("/holds/3")) == "200"
   })
 }

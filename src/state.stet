@@ -13,7 +13,8 @@ pub type State {
   pub last_id: HoldId = 0,
 
   // The holds of earlier days are purged. A purge has to be all or nothing, and a million rows are
-  // too many for one change, so it only moves this. Whatever reads `holds` has to skip those rows.
+  // too many for one change, so it only moves this. Whatever reads `holds` has to skip those rows,
+  // which stay until sweeper.stet reaches them.
   pub first_kept_day: Day = 0,
 }
 

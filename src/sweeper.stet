@@ -1,0 +1,26 @@
+// Frees the memory and disk that purged holds take. No answer depends on how far it has got, and
+// after a restart it goes on from what's left.
+import server/rules
+import ./state { State, database }
+
+// Small enough that a pump's call never waits long for a batch.
+const batch_size = 1_000
+
+// Runs until the server shuts down.
+pub fn run() {
+  loop {
+    work = database.watch(state => not purged_ids(state, 1).is_empty())
+    if not work.key.wait_until(() => work.is_due()) { return }
+    if purged_ids(database.state(), 1).is_empty() { continue }
+    database.change(rules.no_caller(), (state, _) => sweep(edit state, batch_size))
+  }
+}
+
+// Removes the rows of at most `most` purged holds.
+pub fn sweep(edit state: State, most: Int) {
+  for id in purged_ids(state, most) { state.holds.remove(id) }
+}
+
+fn purged_ids(state: State, most: Int) -> List<Int> {
+  state.holds.all_by(it => it.day).before(state.first_kept_day).limit(most).keys()
+}
