@@ -1,10 +1,59 @@
 // The spec's rules, tried through the routes.
-import server/scenarios { anonymous, becomes_true, stored_rows, wait }
+import json
+import server/scenarios { Reply, anonymous, becomes_true, kill, start, stored_rows, wait }
 import ./clients {
   advance_to_day, ask, cancel, client, outcome, purge, put_driver, set_clock, settle, with_server,
 }
 
 with scenarios
+
+// Expects the status, and each of the fields that `wanted` lists.
+fn expect_reply(reply: Reply, status: Int, wanted: Str) {
+  expect reply.status() == status
+  fields = json.parse(wanted)
+  for field in fields.root().entries() { expect reply.json_at(field.name) == field.value.json() }
+}
+
+test "the owner's example" {
+  with_server(() => {
+    expect_reply(
+      put_driver("ann", 100_000, 3),
+      200,
+      `{"name":"ann","daily_ml":100000,"daily_fills":3,"blocked":false}`,
+    )
+    expect_reply(
+      ask("pump-a", "a1", "ann", 60_000),
+      201,
+      `{"id":1,"pump":"pump-a","granted_ml":60000,"state":"open","day":0,"expires_at":900,"late":false}`,
+    )
+    expect_reply(
+      ask("pump-b", "a1", "ann", 60_000),
+      201,
+      `{"id":2,"pump":"pump-b","asked_ml":60000,"granted_ml":40000,"state":"open"}`,
+    )
+    expect outcome(ask("pump-a", "a2", "ann", 1_000)) == "409 daily_volume"
+
+    expect_reply(set_clock(900), 200, `{"now":900,"day":0}`)
+    expect_reply(
+      ask("pump-a", "a2", "ann", 70_000),
+      201,
+      `{"id":3,"granted_ml":70000,"created_at":900,"expires_at":1800}`,
+    )
+    settled_late = `{"id":1,"state":"settled","settled_ml":55000,"settled_at":900,"late":true}`
+    expect_reply(settle("pump-a", 1, 55_000), 200, settled_late)
+
+    kill()
+    start([])
+    expect_reply(settle("pump-a", 1, 55_000), 200, settled_late)
+    expect outcome(settle("pump-a", 1, 56_000)) == "409 already_settled"
+    expect outcome(settle("pump-b", 3, 1_000)) == "404 not_found"
+    expect_reply(
+      client("ann").get("/drivers/ann/usage?day=0"),
+      200,
+      `{"driver":"ann","day":0,"settled_ml":55000,"held_ml":70000,"fills":2,"available_ml":0,"over_ml":25000}`,
+    )
+  })
+}
 
 test "R1: time moves only when the manager moves it, and only forward" {
   with_server(() => {
