@@ -1,0 +1,89 @@
+// P5: What was answered survives, and what was cut off is wholly there or wholly absent. `simulate`
+// runs a test many times, with a kill, a power loss or a bad disk at each write in turn.
+import server/scenarios { Reply, becomes_true, kill, power_loss, send_sigterm, start, stored_rows }
+import ./clients {
+  advance_to_day, ask, cancel, client, outcome, purge, put_driver, set_clock, settle, with_server,
+}
+
+with scenarios
+
+fn look(path: Str) -> Reply { client("admin").get(path) }
+
+fn cut_the_power() {
+  power_loss()
+  start([])
+}
+
+test "every kind of change outlasts a stop, a kill and a power loss" {
+  with_server(() => {
+    _ = put_driver("ann", 100, 9)
+    _ = ask("pump-a", "purged", "ann", 10)
+    advance_to_day(91)
+    for ref in ["open", "settled", "cancelled"] { _ = ask("pump-a", ref, "ann", 10) }
+    _ = settle("pump-a", 3, 7)
+    _ = cancel("pump-a", 4)
+    _ = put_driver("ann", 90, 8)
+    _ = purge(1)
+
+    paths = ["/clock", "/drivers/ann", "/drivers/ann/usage", "/drivers/ann/holds", "/holds/1"]
+    before = paths.map(path => look(path).body)
+    match each(0..3) {
+      0 => send_sigterm()
+      1 => kill()
+      else => power_loss()
+    }
+
+    start([])
+    expect paths.map(path => look(path).body) == before
+    expect outcome(ask("pump-a", "open", "ann", 10)) == "200"
+    expect ask("pump-a", "new", "ann", 10).int_at("id") == 5
+  })
+}
+
+test "whatever fails, a request that's retried makes one hold, and skips no id" {
+  with_server(() => {
+    _ = put_driver("ann", 100, 9)
+    first = simulate(() => ask("pump-a", "r", "ann", 60))
+    retry = ask("pump-a", "r", "ann", 60)
+    if first.end is :status(201) { expect retry.status() == 200 }
+    expect retry.int_at("id") == 1
+
+    cut_the_power()
+    next = ask("pump-b", "r", "ann", 60)
+    expect next.int_at("id") == 2 and next.int_at("granted_ml") == 40
+  })
+}
+
+test "whatever fails, a settlement that's retried counts once" {
+  with_server(() => {
+    _ = put_driver("ann", 100, 9)
+    _ = ask("pump-a", "r", "ann", 60)
+    (settled, moved) = simulate(() => (settle("pump-a", 1, 55), set_clock(900)))
+    if settled.end is :status(200) { expect look("/holds/1").body == settled.body }
+    if moved.end is :status(200) { expect look("/clock").int_at("now") == 900 }
+
+    expect settle("pump-a", 1, 55).status() == 200
+    cut_the_power()
+    usage = look("/drivers/ann/usage")
+    expect (usage.int_at("settled_ml"), usage.int_at("held_ml"), usage.int_at("fills"))
+      == (55, 0, 1)
+  })
+}
+
+test "whatever fails, a purge removes all of its holds or none, and they're swept in the end" {
+  with_server(() => {
+    _ = put_driver("ann", 100, 9)
+    for ref in ["a", "b", "c"] { _ = ask("pump-a", ref, "ann", 10) }
+    advance_to_day(91)
+    first = simulate(() => purge(1))
+
+    left = [1, 2, 3].count(id => look("/holds/{id}").status() == 200)
+    expect left == 0 or (left == 3 and first.end is not :status(200))
+    expect purge(1).int_at("removed") == left
+    expect becomes_true(2m, () => stored_rows("holds").is_empty())
+
+    // With no hold left to show it, the next id is still remembered.
+    cut_the_power()
+    expect ask("pump-a", "a", "ann", 10).int_at("id") == 4
+  })
+}
