@@ -1,0 +1,56 @@
+#!/usr/bin/env python3
+"""The largest inputs that take seconds. slow/million_holds.py has the limits on stored holds."""
+import json
+
+from harness import DAY, Client, Server, asking, caps, together
+
+PUMPS = [f"pump-{n}" for n in range(4)]
+DRIVER = "d" * 64
+
+
+def largest_body(admin):
+    body = json.dumps(caps())
+    admin.ok("PUT", f"/drivers/{DRIVER}", body.ljust(4096))
+    assert Client("admin").call("PUT", f"/drivers/{DRIVER}", body.ljust(4097)) == (413, {"error": "too_large"})
+
+
+def most_drivers(admin):
+    admins = [Client("admin") for _ in range(99)]
+    for batch in range(101):  # That's 9,999, and DRIVER is the last.
+        answers = together(admins, [("PUT", f"/drivers/d{batch}-{n}", caps()) for n in range(99)])
+        assert all(status == 200 for status, _ in answers)
+    assert admin.call("PUT", "/drivers/one-more", caps()) == (409, {"error": "full"})
+    admin.ok("PUT", f"/drivers/{DRIVER}", caps())
+
+
+def fullest_day(admin):
+    """A hundred holds expire every 900 seconds of the last whole day, and all are settled late."""
+    pumps = [Client(name) for name in PUMPS for _ in range(25)]
+    day, batches = 47_481, []
+    for now in range(day * DAY, (day + 1) * DAY, 900):
+        admin.ok("PUT", "/clock", {"now": now})
+        answers = together(pumps, [asking(f"{now}-{n}".ljust(64, "r"), DRIVER) for n in range(100)])
+        batches.append([hold["id"] for _, hold in answers])
+
+    admin.ok("PUT", "/clock", {"now": 4_102_444_800})
+    for ids in batches:
+        together(pumps, [("POST", f"/holds/{id}/settle", {"ml": 2_000_000}) for id in ids])
+    usage = admin.ok("GET", f"/drivers/{DRIVER}/usage?day={day}")
+    assert (usage["settled_ml"], usage["fills"], usage["over_ml"]) == (19_200_000_000, 9_600, 19_190_000_000)
+
+    listed, after = [], 0
+    while after is not None:
+        page = admin.ok("GET", f"/drivers/{DRIVER}/holds?day={day}&after={after}")
+        listed += [hold["id"] for hold in page["holds"]]
+        after = page["next"]
+    assert listed == list(range(1, 9_601))
+
+    last = pumps[0].ok(*asking("last", DRIVER))
+    assert (last["day"], last["expires_at"]) == (47_482, 4_102_445_700)
+
+
+with Server(PUMPS):
+    manager = Client("admin")
+    largest_body(manager)
+    most_drivers(manager)
+    fullest_day(manager)

@@ -1,0 +1,43 @@
+#!/usr/bin/env python3
+"""P4 and P5 on the built server, with real cores, sockets and kills."""
+from harness import Client, Server, asking, caps, together
+
+PUMPS = [f"pump-{n}" for n in range(32)]
+
+
+def racing_pumps_share_one_allowance(admin):
+    pumps = [Client(name) for name in PUMPS for _ in range(2)]  # Each sends its request twice.
+    for turn in range(20):
+        driver = f"racer-{turn}"
+        admin.ok("PUT", f"/drivers/{driver}", caps(daily_ml=1_000))
+        answers = together(pumps, [asking(driver, driver, 70)] * len(pumps))
+        created = [hold for status, hold in answers if status == 201]
+        repeated = [hold for status, hold in answers if status == 200]
+        assert sorted(hold["granted_ml"] for hold in created) == [20] + [70] * 14, created
+        assert repeated == created
+        assert answers.count((409, {"error": "daily_volume"})) == len(pumps) - 30
+
+
+def answers_outlast_a_kill(server, turn):
+    driver = f"survivor-{turn}"
+    admin = Client("admin")
+    admin.ok("PUT", "/clock", {"now": 900 * turn})
+    admin.ok("PUT", f"/drivers/{driver}", caps())
+    request = asking(driver, driver, 5)
+    pumps = [Client(name) for name in PUMPS]
+    for pump in pumps:
+        pump.send(*request)
+    answered = [pump.receive()[1] for pump in pumps[:turn]]
+    server.kill()  # The other requests are in flight.
+    server.start()
+
+    retried = together([Client(name) for name in PUMPS], [request] * len(PUMPS))
+    assert retried[:turn] == [(200, hold) for hold in answered]
+    assert Client("admin").ok("GET", f"/drivers/{driver}/usage")["held_ml"] == 5 * len(PUMPS)
+    return [hold["id"] for _, hold in retried]
+
+
+with Server(PUMPS) as server:
+    racing_pumps_share_one_allowance(Client("admin"))
+    ids = [id for turn in range(1, 9) for id in answers_outlast_a_kill(server, turn)]
+    assert sorted(ids) == list(range(301, 301 + 8 * len(PUMPS))), "an id was skipped or reused"
