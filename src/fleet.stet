@@ -32,8 +32,8 @@ pub fn put_driver(edit state: State, name: Name, settings: Settings, limits: Lim
 
 pub fn usage(state: State, driver: Str, day: Day) -> Tally {
   if state.is_purged(day) { return Tally {} }
-  uncancelled = state.holds.all_with_key(it => it.uncancelled, (driver, day)).values()
-  allowance.tally(uncancelled, driver, day, state.now)
+  of_day = state.holds.all_by(it => it.counted).under((driver, day))
+  allowance.tally(of_day.after((driver, day, state.now)).values(), driver, day, state.now)
 }
 
 const page_size = 100

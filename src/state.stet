@@ -36,9 +36,9 @@ pub data HoldIndexes {
   // (pump, expires_at), for the holds that are open or expired.
   pending: store.Index<(Text, Int)>,
 
-  // (driver, day), for the holds that a tally has to read. A day can have any number of cancelled
-  // holds, but at most 100 others for each 900 seconds.
-  uncancelled: store.Index<(Text, Int)>,
+  // (driver, day, the time at which it stops counting), so that a tally needn't read the day's
+  // expired and cancelled holds.
+  counted: store.Index<(Text, Int, Int)>,
 }
 
 HoldIndexes is store.Indexes<Int, Hold> {
@@ -47,8 +47,14 @@ HoldIndexes is store.Indexes<Int, Hold> {
     @day.add(hold.day())
     @pump_day.add((hold.pump, hold.day()))
     @driver_day.add((hold.driver, hold.day()))
-    if hold.outcome is :pending { @pending.add((hold.pump, hold.expires_at())) }
-    if hold.outcome is not :cancelled { @uncancelled.add((hold.driver, hold.day())) }
+    match hold.outcome {
+      :pending => {
+        @pending.add((hold.pump, hold.expires_at()))
+        @counted.add((hold.driver, hold.day(), hold.expires_at()))
+      }
+      :settled(_) => @counted.add((hold.driver, hold.day(), Int.max_value()))
+      :cancelled => {}
+    }
   }
 }
 

@@ -1,0 +1,78 @@
+#!/usr/bin/env python3
+"""Fills the built server with a million holds whose names are all of the longest, and purges them.
+
+It takes a few minutes, so it isn't in test/. Run it with PROGRAM and PORT set.
+"""
+import os
+import sys
+import time
+from contextlib import contextmanager
+
+sys.path.insert(0, os.path.join(os.path.dirname(__file__), "..", "test"))
+from harness import DAY, Client, Server, asking, caps, together
+
+PUMPS = [f"pump-{n}".ljust(64, "p") for n in range(11)]  # The last one stays empty.
+DRIVERS = [f"driver-{n}".ljust(64, "d") for n in range(32)]
+FULL = (409, {"error": "full"})
+
+
+@contextmanager
+def timed(what):
+    began = time.monotonic()
+    yield
+    print(f"{what}: {time.monotonic() - began:.3f} s", flush=True)
+
+
+def request(turn, slot):
+    return asking(f"{turn}-{slot}".ljust(64, "r"), DRIVERS[slot])
+
+
+def fill(admin, pumps, turns, start):
+    """Gives each pump 32 holds a turn, and lets them expire."""
+    clients = [Client(pump) for pump in pumps for _ in range(32)]
+    for turn in range(turns):
+        admin.ok("PUT", "/clock", {"now": start + 900 * turn})
+        answers = together(clients, [request(turn, slot) for _ in pumps for slot in range(32)])
+        assert all(status == 201 for status, _ in answers), answers
+    admin.ok("PUT", "/clock", {"now": start + 900 * turns})
+
+
+with Server(PUMPS) as server:
+    admin = Client("admin")
+    for driver in DRIVERS:
+        admin.ok("PUT", f"/drivers/{driver}", caps())
+    with timed("100,000 holds of one pump"):
+        fill(admin, PUMPS[:1], 3_125, 0)
+    assert Client(PUMPS[0]).call(*request("extra", 0)) == FULL
+    with timed("900,000 more"):
+        fill(admin, PUMPS[1:10], 3_125, 33 * DAY)
+    with open(f"/proc/{server.process.pid}/status") as status:
+        print(*[line.strip() for line in status if line.startswith("VmHWM")])
+
+    server.kill()
+    with timed("restart"):
+        server.start()
+    admin, first, spare = Client("admin"), Client(PUMPS[0]), Client(PUMPS[10])
+    with timed("five calls when full"):
+        assert spare.call(*request("extra", 0)) == FULL
+        status, repeated = first.call(*request(0, 0))
+        assert status == 200 and first.ok("POST", f"/holds/{repeated['id']}/settle", {"ml": 7})["late"]
+        assert admin.ok("GET", f"/drivers/{DRIVERS[0]}/usage?day=0")["settled_ml"] == 7
+        assert len(admin.ok("GET", f"/drivers/{DRIVERS[0]}/holds?day=40")["holds"]) == 100
+
+    for day in (90, 120, 150, 180):
+        admin.ok("PUT", "/clock", {"now": day * DAY})
+    with timed("purge"):
+        assert admin.ok("POST", "/purge", {"before_day": 90}) == {"removed": 1_000_000}
+    with timed("a hold during the sweep"):
+        assert first.ok(*request(3_124, 0))["id"] == 1_000_001
+
+    time.sleep(2)
+    server.kill()  # The sweep is under way.
+    server.start()
+    admin = Client("admin")
+    assert admin.call("GET", "/holds/1000000") == (404, {"error": "not_found"})
+    assert admin.ok("POST", "/purge", {"before_day": 90}) == {"removed": 0}
+    with timed("100,000 new holds beside the sweep"):
+        fill(admin, PUMPS[1:], 313, 180 * DAY)
+    assert admin.ok("GET", "/holds/1000001")["ref"].startswith("3124-0")
