@@ -314,3 +314,18 @@ test "each purge's rows are swept from the disk, and no others" {
     expect outcome(client("ann").get("/holds/3")) == "200"
   })
 }
+
+test "the sweep goes on past its first batch of 1,000" {
+  set_time_limit(120s)
+  with_server(() => {
+    _ = put_driver("ann", 100, 9)
+    for id in 1..=1_001 {
+      _ = ask("pump-a", "a{id}", "ann", 10)
+      _ = cancel("pump-a", id)
+    }
+
+    advance_to_day(91)
+    expect purge(1).int_at("removed") == 1_001
+    expect becomes_true(1s, () => stored_rows("holds").is_empty())
+  })
+}
