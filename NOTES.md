@@ -1,7 +1,10 @@
 # Notes
 
 ## Open questions
-None yet.
+- **Which address should it listen on?** The spec names only a port, and allows no variable for a host. It listens on 127.0.0.1, since tokens would otherwise cross the network in the clear. Pumps on other machines need a proxy.
+- **Should the first step of the clock be limited?** R1 lets it go anywhere from 0, and never back. One mistyped time then can't be undone, except with a new data folder. It follows R1.
+- **Should a pump's retry be safe after a purge?** R13 frees the ref, so a request that's repeated after its hold is purged makes a new hold, and a settlement that late is lost with `not_found`. It follows R13.
+- **Is the server library's reach acceptable?** It goes a little beyond the spec's. It reads the machine's clock for timeouts and the log, though never for an answer's body. It prints `ready` and the port on standard output, and reads optional variables of its own, such as STET_MEMORY, HOSTS, DATA_THERE and BACKUP_SENT.
 
 ## Rules that must always hold
 1. A driver is never granted more fuel or more fills than the day's caps leave, however many pumps ask at once.
@@ -11,3 +14,14 @@ None yet.
 5. A hold goes only by a purge, and never within 90 days.
 6. Nobody sees or changes a hold or a driver that isn't theirs, apart from the manager.
 7. Time never goes back, so an expired hold never opens again.
+
+## Other rules that a user would notice
+- PORT defaults to 8080, and DATA to `data`. Without TOKENS, or with a token listed twice, it doesn't start. A token's form isn't checked, but one under 16 bytes gets a warning in the log.
+- A known field or query parameter that's sent twice is `malformed`, and so is an empty `day` or `after`.
+- A number in a URL may have leading zeros. Values in a URL are percent-decoded first, and one that can't be is `malformed`.
+- A path with a final or doubled slash fits no route. A GET route also answers HEAD.
+- The limit on a body applies to every route, even one that ignores its body. Its content type isn't checked.
+- A driver may have any valid name, even `admin` or `pump-a`. That gives the caller of that name no further rights.
+- Until day 90, every purge is `too_recent`.
+- A purge takes effect at once. Its holds' memory is freed over the following moments, and their bytes leave the disk within a day.
+- The server library refuses some calls with statuses and words of its own, in the same form of body. Examples are broken HTTP, a path over 4,096 bytes (414), another host's name (421), a slow client (408), overload (503) and a full disk or memory (507). After a 5xx a change may have been saved, so send it again.
