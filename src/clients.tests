@@ -7,9 +7,12 @@ const caller_names: List<Text> = ["admin", "pump-a", "pump-b", "ann", "bo"]
 
 fn token_of(name: Str) -> Text { "token-of-{name}-for-tests" }
 
-pub fn with_server(scene: fn()) {
+pub fn with_server(scene: fn()) { with_settings([], scene) }
+
+// Runs the scene on a server that has these variables as well as TOKENS.
+pub fn with_settings(more: List<Text>, scene: fn()) {
   tokens = caller_names.map(name => "{name}:{token_of(name)}").join(",")
-  scenarios.run(main.main, settings: ["TOKENS={tokens}"], scene)
+  scenarios.run(main.main, settings: more + ["TOKENS={tokens}"], scene)
 }
 
 pub fn client(name: Str) -> TestClient {

@@ -1,6 +1,6 @@
 // The spec's table of failures: what's refused, and which check comes first.
 import server/scenarios { anonymous }
-import ./clients { client, outcome, put_driver, with_server }
+import ./clients { client, outcome, put_driver, with_server, with_settings }
 
 with scenarios
 
@@ -119,5 +119,35 @@ test "`after` is read as an id, and only by the list" {
       expect outcome(ann.get("/drivers/ann/holds?after={after}")) == "400 malformed"
       expect outcome(ann.get("/drivers/ann/usage?after={after}")) == "200"
     }
+  })
+}
+
+fn clock_at_host(caller: Str, host: Str) -> Text {
+  outcome(client(caller).with_header("host", host).get("/clock"))
+}
+
+test "without HOSTS, the name that a caller uses for the server makes no difference" {
+  with_server(() => {
+    expect clock_at_host("ann", "fuel.example") == "200"
+    expect clock_at_host("stranger", "fuel.example") == "401 unauthorized"
+  })
+}
+
+test "with HOSTS, another dotted name is refused before the token is looked at" {
+  with_settings(["HOSTS=fuel.example"], () => {
+    for host in ["fuel.example", "localhost", "intranet", "10.1.2.3"] {
+      expect clock_at_host("ann", host) == "200"
+    }
+
+    for caller in ["ann", "stranger"] {
+      expect clock_at_host(caller, "other.example") == "421 other_host"
+    }
+  })
+}
+
+test "a path of over 4,096 bytes is refused in the usual form of body" {
+  with_server(() => {
+    expect outcome(client("ann").get("/".pad_end(4096, 'a'))) == "404 not_found"
+    expect outcome(client("ann").get("/".pad_end(4097, 'a'))) == "414 long_address"
   })
 }
