@@ -51,3 +51,44 @@ test "a purge makes room at once" {
   expect ask(edit state, "pump-a", each("1", "2"), limits) is :created(Hold { id: 2, .. })
   expect ask(edit state, "pump-a", "3", limits) fails :full
 }
+
+// Stores cancelled holds without asking for them, which is much quicker.
+fn stock(edit state: State, pump: Str, count: Int) {
+  for id in state.last_id + 1..=state.last_id + count {
+    hold = Hold {
+      id,
+      pump,
+      ref: "stock-{id}",
+      driver: "bo",
+      asked_ml: 1,
+      granted_ml: 1,
+      created_at: state.now,
+      outcome: :cancelled,
+    }
+
+    state.holds.insert(id, hold)
+  }
+
+  state.last_id += count
+}
+
+test "a pump's 100,000th hold and the service's 1,000,000th are the last" {
+  set_time_limit(5m)
+  limits = Limits {}
+  var state = State {}
+  put_driver(edit state, "ann", roomy)
+
+  stock(edit state, "pump-0", 99_999)
+  expect ask(edit state, "pump-0", "last", limits) is :created(Hold { id: 100_000, .. })
+  expect ask(edit state, "pump-0", "more", limits) fails :full
+
+  for n in 1..=8 { stock(edit state, "pump-{n}", 100_000) }
+  stock(edit state, "pump-9", 99_999)
+  expect ask(edit state, "pump-a", "last", limits) is :created(Hold { id: 1_000_000, .. })
+  expect ask(edit state, "pump-a", "more", limits) fails :full
+
+  // Being full blocks no repeat, settlement or cancellation.
+  expect ask(edit state, "pump-0", "last", limits) is :repeated(_)
+  expect settle(edit state, "pump-0", 100_000, 5).outcome is :settled(_)
+  expect cancel(edit state, "pump-a", 1_000_000).outcome is :cancelled
+}

@@ -9,10 +9,18 @@ import server/auth
 import server/config
 import server/http
 import server/saved_state
+import ./fleet
 import ./routes
 import ./state { database }
 import ./sweeper
 import ./wire
+
+// Tests pass smaller limits, but the server only ever passes the spec's.
+claim before fleet.put_driver(_, _, _, limits) { limits.drivers == 10_000 }
+
+claim before fleet.request_hold(_, _, limits) {
+  limits.holds == 1_000_000 and limits.holds_per_pump == 100_000 and limits.open_per_pump == 32
+}
 
 const host = "127.0.0.1"
 
