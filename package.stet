@@ -6,3 +6,5 @@ limits src/main.stet
   // The store's library asks for this. It reads nothing unless an operator sets it for backups.
   may read $BACKUP_SENT
   may edit ($DATA or data)
+  // So every change is covered by the proofs of `State.rules`.
+  nobody may use saved_state.Tx.skip_proof

@@ -78,6 +78,14 @@ pub State is saved_state.Stored {
     kept_ids = tx.keeps_rule("an id is never reused", ids_are_new and before.last_id <= last_id)
     proved require kept_ids
 
+    start_open = holds.all_changes(before.holds, (_, old_hold, new_hold) => {
+      hold = new_hold else return true
+      old_hold is not none or (hold.outcome is :pending and hold.created_at == now)
+    })
+
+    kept_starts = tx.keeps_rule("a new hold is open, and dated now", start_open)
+    proved require kept_starts
+
     ends_once = holds.all_changes(before.holds, (_, old_hold, new_hold) => {
       was = old_hold else return true
       hold = new_hold else return true
@@ -86,6 +94,15 @@ pub State is saved_state.Stored {
 
     kept_outcomes = tx.keeps_rule("a hold changes only by ending, and only once", ends_once)
     proved require kept_outcomes
+
+    settled_now = holds.all_changes(before.holds, (_, _, new_hold) => {
+      hold = new_hold else return true
+      :settled(settlement) = hold.outcome else return true
+      settlement.at == now and settlement.late == (now >= hold.created_at + 900)
+    })
+
+    kept_dates = tx.keeps_rule("a settlement has its true time and lateness", settled_now)
+    proved require kept_dates
 
     purge_is_old = first_kept_day == before.first_kept_day
       or before.first_kept_day < first_kept_day <= after.today() - 90

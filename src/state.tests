@@ -1,7 +1,10 @@
-// Each test breaks a rule in `State.rules` on purpose, so that it's noticed if one is weakened.
+// Each test breaks a rule in `State.rules` on purpose, so that it's noticed if one is weakened. It
+// names the rule that has to object, since another could otherwise hide the loss.
 import ./holds { Outcome, Settlement }
 
-fn hold_of(id: HoldId, outcome: Outcome = :pending) -> Hold {
+const noon = 92 * 86_400 + 43_200  // The changes are made then.
+
+fn hold_of(id: HoldId, outcome: Outcome = :pending, created_at: Time = 86_400) -> Hold {
   Hold {
     id,
     pump: "pump-a",
@@ -9,54 +12,102 @@ fn hold_of(id: HoldId, outcome: Outcome = :pending) -> Hold {
     driver: "ann",
     asked_ml: 9,
     granted_ml: 9,
-    created_at: 86_400,
+    created_at,
     outcome,
   }
 }
 
-fn settled(ml: Int) -> Outcome { :settled(Settlement { ml, at: 86_400, late: false }) }
+fn settled(ml: Int, at: Time = noon, late: Bool = true) -> Outcome {
+  :settled(Settlement { ml, at, late })
+}
 
-// Returns whether the rules allow a change on day 92. Day 0 is purged, and the holds are of day 1.
-fn allows(change: fn(edit State)) -> Bool {
-  var before = State { now: 92 * 86_400, last_id: 4, first_kept_day: 1 }
-  before.drivers.insert("ann", Settings { daily_ml: 1, daily_fills: 1, blocked: false })
-  for hold in [hold_of(2), hold_of(3, settled(5)), hold_of(4, :cancelled)] {
-    before.holds.insert(hold.id, hold)
-  }
+// Day 0 is purged. Holds 2 to 4 are of day 1, 5 has just expired, and 6 is just open.
+fn sample_state() -> State {
+  var state = State { now: noon, last_id: 6, first_kept_day: 1 }
+  state.drivers.insert("ann", Settings { daily_ml: 18, daily_fills: 2, blocked: false })
+  stored = [
+    hold_of(2),
+    hold_of(3, settled(5)),
+    hold_of(4, :cancelled),
+    hold_of(5, created_at: noon - 900),
+    hold_of(6, created_at: noon - 899),
+  ]
 
+  for hold in stored { state.holds.insert(hold.id, hold) }
+  state
+}
+
+// Returns the name of the first rule that the change breaks.
+fn broken_by(change: fn(edit State)) -> Text? {
+  before = sample_state()
   var after = copy before, tx = saved_state.fake_tx("", Moment.epoch())
   change(edit after)
   saved_state.run_rules(before, after, edit tx)
-  tx.broken_rule is none
+  "{(try tx.broken_rule).text()}"
 }
+
+fn allows(change: fn(edit State)) -> Bool { broken_by(change) is none }
+
+fn State.add(edit self, hold: Hold) {
+  @last_id = hold.id
+  @holds.insert(hold.id, hold)
+}
+
+fn State.end(edit self, id: Int, outcome: Outcome) {
+  expect @holds.update(id, hold => { hold.outcome = outcome })
+}
+
+const new_hold = hold_of(7, created_at: noon)
 
 test "time never goes back" {
-  expect allows(state => state.now += 1) and not allows(state => state.now -= 1)
+  expect allows(state => state.now += 1)
+  expect broken_by(state => state.now -= 1) == "time never goes back"
 }
 
-test "a driver is never deleted" { expect not allows(state => state.drivers.remove("ann")) }
+test "a driver is never deleted" {
+  expect broken_by(state => state.drivers.remove("ann")) == "a driver is never deleted"
+}
 
 test "an id is never reused" {
-  expect allows(state => {
-    state.last_id = 5
-    state.holds.insert(5, hold_of(5))
-  })
+  rule = "an id is never reused"
+  expect allows(state => state.add(new_hold))
+  expect broken_by(state => state.holds.insert(7, new_hold)) == rule
+  expect broken_by(state => state.holds.insert(1, hold_of(1, created_at: noon))) == rule
+  expect broken_by(state => state.last_id = 5) == rule
+}
 
-  expect not allows(state => state.holds.insert(5, hold_of(5)))
-  expect not allows(state => state.holds.insert(1, hold_of(1)))
-  expect not allows(state => state.last_id = 3)
+test "a new hold is open, and dated now" {
+  hold = each(
+    Hold { ..new_hold, created_at: noon - 1 },
+    Hold { ..new_hold, created_at: noon + 1 },
+    Hold { ..new_hold, outcome: settled(5, late: false) },
+    Hold { ..new_hold, outcome: :cancelled },
+  )
+
+  expect broken_by(state => state.add(hold)) == "a new hold is open, and dated now"
 }
 
 test "a hold changes only by ending, and only once" {
-  expect allows(state => state.holds.put(2, hold_of(2, each(settled(5), :cancelled))))
-  expect not allows(state => state.holds.put(2, Hold { ..hold_of(2), granted_ml: 8 }))
-  expect not allows(state => state.holds.put(3, hold_of(3, each(settled(6), :cancelled, :pending))))
-  expect not allows(state => state.holds.put(4, hold_of(4, settled(5))))
+  rule = "a hold changes only by ending, and only once"
+  expect allows(state => state.end(2, each(settled(5), :cancelled)))
+  expect broken_by(state => state.holds.put(2, Hold { ..hold_of(2), granted_ml: 8 })) == rule
+  expect broken_by(state => state.end(3, each(settled(6), :cancelled, :pending))) == rule
+  expect broken_by(state => state.end(4, settled(5))) == rule
+}
+
+test "a settlement has its true time and lateness" {
+  rule = "a settlement has its true time and lateness"
+  expect allows(state => state.end(5, settled(5, late: true)))
+  expect allows(state => state.end(6, settled(5, late: false)))
+  expect broken_by(state => state.end(5, settled(5, late: false))) == rule
+  expect broken_by(state => state.end(6, settled(5, late: true))) == rule
+  expect broken_by(state => state.end(2, settled(5, at: each(noon - 1, noon + 1)))) == rule
 }
 
 test "a purge is final, and spares the last 90 days" {
   expect allows(state => state.first_kept_day = 2)
-  expect not allows(state => state.first_kept_day = each(0, 3))
+  expect broken_by(state => state.first_kept_day = each(0, 3))
+    == "a purge is final, and spares the last 90 days"
 }
 
 test "only a purged hold is removed" {
@@ -65,5 +116,5 @@ test "only a purged hold is removed" {
     state.holds.remove(3)
   })
 
-  expect not allows(state => state.holds.remove(3))
+  expect broken_by(state => state.holds.remove(3)) == "only a purged hold is removed"
 }
