@@ -1,7 +1,7 @@
 // What each call does to the stored data. Nothing here knows about HTTP.
 import ./allowance { Settings, Tally }
 import ./clock { Day, Time }
-import ./holds { Hold }
+import ./holds { Hold, Settlement }
 import ./refusal { Refusal }
 import ./roles
 import ./state { State }
@@ -101,18 +101,58 @@ fn stored_holds(state: State) -> Size {
 
 // Every call that names a hold finds it here. Someone else's hold is as good as absent (R14).
 pub fn hold_for(state: State, caller: Str, id: HoldId) -> Hold {
-  claim if succeeds {
-    caller == "admin" or caller == result.pump or caller == result.driver
+  claim match own_hold(state, caller, id) {
+    some(hold) => succeeds and result == hold
+    none => fails :not_found
   }
-
-  claim if succeeds { state.holds.row(id) == some(result) }
 
   hold = state.holds.get(id) else fail Refusal.not_found
   if state.is_purged(hold.day()) or not roles.may_address(caller, hold) { fail Refusal.not_found }
   hold
 }
 
+// The hold with this id, unless it's purged or R14 hides it from the caller. Like the other spec
+// functions here, it calls none of the code that it judges.
+pub spec fn own_hold(state: State, caller: Str, id: Int) -> Hold? {
+  hold = try state.holds.row(id)
+  if is_kept(state, hold) and roles.is_theirs(caller, hold) { hold } else { none }
+}
+
+spec fn is_kept(state: State, hold: Hold) -> Bool {
+  hold.created_at / 86_400 >= state.first_kept_day
+}
+
+// Whether `hold` is now stored under `id`, and all else is as it was.
+spec fn saves_only(was: State, state: State, id: Int, hold: Hold) -> Bool {
+  state.holds.row(id) == some(hold)
+    and state.holds.differs_only_at(was.holds, id)
+    and identical(state, State { ..was, holds: state.holds })
+}
+
 pub fn settle(edit state: State, caller: Str, id: HoldId, ml: Volume) -> Hold {
+  // R9, R10: Each case has one answer, whatever the driver's caps and the service's limits are.
+  claim match own_hold(old state, caller, id) {
+    none => fails :not_found
+    some(hold) => match hold.outcome {
+      :pending => succeeds
+        and result == Hold {
+          ..hold,
+          outcome: :settled(Settlement {
+            ml,
+            at: state.now,
+            late: state.now >= hold.created_at + 900,
+          }),
+        }
+      :settled(first) if first.ml == ml => succeeds and result == hold
+      :settled(_) => fails :already_settled
+      :cancelled => fails :cancelled
+    }
+  }
+
+  // The hold in the answer is the one that's stored, so a repeat leaves every row as it was.
+  claim if succeeds { saves_only(old state, state, id, result) }
+  claim if fails { identical(state, old state) }
+
   (verdict, settled) = holds.settle(hold_for(state, caller, id), ml, state.now)
   if verdict is :refused(refusal) { fail refusal }
   state.holds.put(id, settled)
@@ -120,6 +160,16 @@ pub fn settle(edit state: State, caller: Str, id: HoldId, ml: Volume) -> Hold {
 }
 
 pub fn cancel(edit state: State, caller: Str, id: HoldId) -> Hold {
+  // R11
+  claim match own_hold(old state, caller, id) {
+    none => fails :not_found
+    some(hold) if hold.outcome is :settled(_) => fails :already_settled
+    some(hold) => succeeds and result == Hold { ..hold, outcome: :cancelled }
+  }
+
+  claim if succeeds { saves_only(old state, state, id, result) }
+  claim if fails { identical(state, old state) }
+
   (verdict, cancelled) = holds.cancel(hold_for(state, caller, id))
   if verdict is :refused(refusal) { fail refusal }
   state.holds.put(id, cancelled)

@@ -19,3 +19,10 @@ pub fn may_address(caller: Str, hold: Hold) -> Bool {
     :driver => hold.driver == caller
   }
 }
+
+// R14 in the spec's own words, for the claims.
+pub spec fn is_theirs(caller: Str, hold: Hold) -> Bool {
+  caller == "admin"
+    or (caller.starts_with("pump-") and hold.pump == caller)
+    or (not caller.starts_with("pump-") and hold.driver == caller)
+}
