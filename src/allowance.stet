@@ -40,7 +40,7 @@ pub proof fn counts_once(hold: Hold, driver: Str, day: Day, now: Time) {
 
 // R3 to R5 in the spec's own numbers, for the claims. They call none of the code, so that a slip
 // there makes the proof fail.
-spec fn belongs_to(hold: Hold, driver: Str, day: Int) -> Bool {
+pub spec fn belongs_to(hold: Hold, driver: Str, day: Int) -> Bool {
   hold.driver == driver and hold.created_at / 86_400 == day
 }
 

@@ -42,13 +42,78 @@ pub data Page { holds: List<Hold>, next: HoldId? }
 
 // Returns the first of a driver's holds of a day whose ids are above `after` (R12).
 pub fn list_holds(state: State, driver: Name, day: Day, after: HoldId) -> Page {
+  claim if state.drivers.row(driver) is none { fails :not_found } else { succeeds }
+
+  // It shows only stored holds of this driver and day, in rising order.
+  claim if succeeds and state.is_valid() {
+    every hold in result.holds {
+      is_listed(state, hold.id, driver, day, after) and state.holds.row(hold.id) == some(hold)
+    }
+  }
+
+  claim if succeeds and state.is_valid() {
+    every j in 0..result.holds.size {
+      every i in 0..j { result.holds[i].id < result.holds[j].id }
+    }
+  }
+
+  // It leaves out none, except those that come after `next`.
+  claim if succeeds and state.is_valid() {
+    every id: Int {
+      if is_listed(state, id, driver, day, after) {
+        result.holds.any(hold => hold.id == id) or (result.next is some(next) and id > next)
+      }
+    }
+  }
+
+  // There's a `next` only if the page is full and more match.
+  claim if succeeds { result.holds.size <= 100 }
+  claim if succeeds and state.is_valid() and result.next is some(next) {
+    result.holds.size == 100
+      and next == result.holds[99].id
+      and any id: Int { is_listed(state, id, driver, day, next) }
+  }
+
   _ = settings_of(state, driver)
-  if state.is_purged(day) { return Page { holds: [], next: none } }
-  matching = state.holds.all_with_key(it => it.driver_day, (driver, day)).after(after)
-  var found = matching.limit(page_size + 1).values()
-  if found.size <= page_size { return Page { holds: found, next: none } }
+  rows = first_rows(state, driver, day, after)
+  next = if rows.size > page_size { some(rows[page_size - 1].1.id) } else { none }
+  var found = List<Hold>()
+  for (_, hold) in take rows { found.push(hold) }
   found.truncate(page_size)
-  Page { next: found.last()?.id, holds: found }
+  Page { holds: found, next }
+}
+
+// Returns a page's rows, and one more if there is one.
+fn first_rows(state: State, driver: Str, day: Day, after: HoldId) -> List<(Int, Hold)> {
+  claim result.size <= 101
+  claim every (id, hold) in result {
+    is_listed(state, id, driver, day, after) and state.holds.row(id) == some(hold)
+  }
+
+  claim every j in 0..result.size {
+    every i in 0..j { result[i].0 < result[j].0 }
+  }
+
+  claim every id: Int {
+    if is_listed(state, id, driver, day, after) {
+      result.map(row => row.0).has(id) or (result.size == 101 and id > result[100].0)
+    }
+  }
+
+  if state.is_purged(day) { return [] }
+  matching = state.holds.all_with_key(it => it.driver_day, (driver, day)).after(after)
+  prove every id: Int {
+    if matching.plan.rows.has(id) { is_listed(state, id, driver, day, after) }
+  }
+
+  matching.limit(page_size + 1).to_list()
+}
+
+spec fn is_listed(state: State, id: Int, driver: Str, day: Int, after: Int) -> Bool {
+  id > after
+    and state.holds.row(id) is some(hold)
+    and is_kept(state, hold)
+    and allowance.belongs_to(hold, driver, day)
 }
 
 pub data HoldRequest { pump: Text, ref: Name, driver: Name, ml: Volume }

@@ -24,6 +24,16 @@ pub fn State.today(self) -> Day { clock.day_of(@now) }
 
 pub fn State.is_purged(self, day: Day) -> Bool { day < @first_kept_day }
 
+// What claims may take for granted of the stored data. It holds at the start, and `rules` ends by
+// showing that every change keeps it.
+pub spec fn State.is_valid(self) -> Bool {
+  @first_kept_day <= @now / 86_400 and every id: Int {
+    if @holds.row(id) is some(hold) { hold.id == id and id <= @last_id }
+  }
+}
+
+pub proof fn new_state_is_valid() { claim State {}.is_valid() }
+
 pub const database = saved_state.Database<State>.new()
 
 // Usage and the limits are counted from these, so there's no running total to get out of step.
@@ -116,5 +126,9 @@ pub State is saved_state.Stored {
 
     kept_holds = tx.keeps_rule("only a purged hold is removed", only_purged)
     proved require kept_holds
+
+    if not tx.skips_proof {
+      proved require if before.is_valid() { after.is_valid() }
+    }
   }
 }
