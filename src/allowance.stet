@@ -44,11 +44,11 @@ pub spec fn belongs_to(hold: Hold, driver: Str, day: Int) -> Bool {
   hold.driver == driver and hold.created_at / 86_400 == day
 }
 
-spec fn is_open(hold: Hold, now: Int) -> Bool {
+pub spec fn is_open(hold: Hold, now: Int) -> Bool {
   hold.outcome is :pending and now < hold.created_at + 900
 }
 
-spec fn adds_to_settled(hold: Hold, driver: Str, day: Int) -> Int {
+pub spec fn adds_to_settled(hold: Hold, driver: Str, day: Int) -> Int {
   if belongs_to(hold, driver, day) and hold.outcome is :settled(settlement) {
     settlement.ml
   } else {
@@ -56,11 +56,11 @@ spec fn adds_to_settled(hold: Hold, driver: Str, day: Int) -> Int {
   }
 }
 
-spec fn adds_to_held(hold: Hold, driver: Str, day: Int, now: Int) -> Int {
+pub spec fn adds_to_held(hold: Hold, driver: Str, day: Int, now: Int) -> Int {
   if belongs_to(hold, driver, day) and is_open(hold, now) { hold.granted_ml } else { 0 }
 }
 
-spec fn is_fill(hold: Hold, driver: Str, day: Int, now: Int) -> Bool {
+pub spec fn is_fill(hold: Hold, driver: Str, day: Int, now: Int) -> Bool {
   belongs_to(hold, driver, day) and (is_open(hold, now) or hold.outcome is :settled(_))
 }
 

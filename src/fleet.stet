@@ -1,5 +1,5 @@
 // What each call does to the stored data. Nothing here knows about HTTP.
-import ./allowance { Settings, Tally }
+import ./allowance { Settings }
 import ./clock { Day, Time }
 import ./holds { Hold, Settlement }
 import ./refusal { Refusal }
@@ -28,12 +28,6 @@ pub fn settings_of(state: State, driver: Name) -> Settings {
 pub fn put_driver(edit state: State, name: Name, settings: Settings, limits: Limits = Limits {}) {
   if not state.drivers.has(name) and state.drivers.size() >= limits.drivers { fail Refusal.full }
   state.drivers.put(name, settings)
-}
-
-pub fn usage(state: State, driver: Str, day: Day) -> Tally {
-  if state.is_purged(day) { return Tally {} }
-  of_day = state.holds.all_by(it => it.counted).under((driver, day))
-  allowance.tally(of_day.after((driver, day, state.now)).values(), driver, day, state.now)
 }
 
 const page_size = 100
@@ -129,7 +123,7 @@ pub fn request_hold(edit state: State, asked: HoldRequest, limits: Limits = Limi
   }
 
   settings = settings_of(state, driver)
-  granted_ml = match allowance.grant(settings, usage(state, driver, state.today()), ml) {
+  granted_ml = match allowance.grant(settings, state.usage(driver, state.today()), ml) {
     :granted(volume) => volume
     :refused(refusal) => fail refusal
   }

@@ -120,7 +120,7 @@ fn show_usage(
   look_up(request, state => {
     daily_ml = fleet.settings_of(state, driver).daily_ml
     day = wanted_day else state.today()
-    used = fleet.usage(state, driver, day)
+    used = state.usage(driver, day)
     UsageReply {
       driver,
       day,

@@ -1,7 +1,9 @@
 // The stored data. It's kept in memory, and each change is synced to disk before it's answered.
+part usage
+
 import server/saved_state { Tx }
 import server/store
-import ./allowance { Settings }
+import ./allowance { Settings, Tally }
 import ./clock { Day, Time }
 import ./holds { Hold }
 import ./values { HoldId }
@@ -46,9 +48,24 @@ pub data HoldIndexes {
   // (pump, expires_at), for the holds that are open or expired.
   pending: store.Index<(Text, Int)>,
 
-  // (driver, day, the time at which it stops counting), so that a tally needn't read the day's
-  // expired and cancelled holds.
-  counted: store.Index<(Text, Int, Int)>,
+  // (driver, its day and the time at which it stops counting), so that a tally needn't read the
+  // day's expired and cancelled holds.
+  counted: store.Index<(Text, Int)>,
+}
+
+const never_expires = (1 << 32) - 1  // later than any time or expiry
+
+// Orders by the day and then the time. They share a number, since a proof can follow a range over
+// pairs but not over triples.
+fn day_and_time(day: Day, time: Int) -> Int { day * (never_expires + 1) + time }
+
+// A cancelled hold doesn't count at all.
+fn counts_until(hold: Hold) -> Int? {
+  match hold.outcome {
+    :pending => day_and_time(hold.day(), hold.expires_at())
+    :settled(_) => day_and_time(hold.day(), never_expires)
+    :cancelled => none
+  }
 }
 
 HoldIndexes is store.Indexes<Int, Hold> {
@@ -57,14 +74,8 @@ HoldIndexes is store.Indexes<Int, Hold> {
     @day.add(hold.day())
     @pump_day.add((hold.pump, hold.day()))
     @driver_day.add((hold.driver, hold.day()))
-    match hold.outcome {
-      :pending => {
-        @pending.add((hold.pump, hold.expires_at()))
-        @counted.add((hold.driver, hold.day(), hold.expires_at()))
-      }
-      :settled(_) => @counted.add((hold.driver, hold.day(), Int.max_value()))
-      :cancelled => {}
-    }
+    if hold.outcome is :pending { @pending.add((hold.pump, hold.expires_at())) }
+    if counts_until(hold) is some(key) { @counted.add((hold.driver, key)) }
   }
 }
 

@@ -118,3 +118,18 @@ test "only a purged hold is removed" {
 
   expect broken_by(state => state.holds.remove(3)) == "only a purged hold is removed"
 }
+
+test "usage keeps days apart at the first and last times that there are" {
+  var state = State { now: 4_102_444_800 }
+  times: List<Time> = [0, 86_399, 86_400, 4_102_444_799, 4_102_444_800]
+  for at, created_at in times {
+    state.add(hold_of(2 * at + 1, created_at: created_at))
+    state.add(hold_of(2 * at + 2, settled(1 << at), created_at))
+  }
+
+  expect state.usage("ann", 0) == Tally { settled_ml: 3, fills: 2 }
+  expect state.usage("ann", 1) == Tally { settled_ml: 4, fills: 1 }
+  expect state.usage("ann", 47_481) == Tally { settled_ml: 8, held_ml: 9, fills: 2 }
+  expect state.usage("ann", 47_482) == Tally { settled_ml: 16, held_ml: 9, fills: 2 }
+  expect state.usage(each("an", "anne"), 0) == Tally {}
+}
