@@ -104,10 +104,7 @@ fn first_rows(state: State, driver: Str, day: Day, after: HoldId) -> List<(Int, 
 }
 
 spec fn is_listed(state: State, id: Int, driver: Str, day: Int, after: Int) -> Bool {
-  id > after
-    and state.holds.row(id) is some(hold)
-    and is_kept(state, hold)
-    and allowance.belongs_to(hold, driver, day)
+  id > after and kept_hold(state, id) is some(hold) and allowance.belongs_to(hold, driver, day)
 }
 
 pub data HoldRequest { pump: Text, ref: Name, driver: Name, ml: Volume }
@@ -115,6 +112,37 @@ pub type Placed = created(Hold) | repeated(Hold)
 
 // Answers a pump's request for a hold (R6 to R8).
 pub fn request_hold(edit state: State, asked: HoldRequest, limits: Limits = Limits {}) -> Placed {
+  // R6: A repeat gets the stored hold or a conflict, whatever else is so.
+  claim every id: Int {
+    if has_ref(old state, id, asked) and (old state).holds.row(id) is some(first) {
+      if first.driver == asked.driver and first.asked_ml == asked.ml {
+        succeeds and result == :repeated(first)
+      } else {
+        fails :ref_conflict
+      }
+    }
+  }
+
+  // R7, R8: Any other request gets the first refusal that applies, or else a new hold.
+  claim if (old state).is_valid() and not any id: Int { has_ref(old state, id, asked) } {
+    match due_refusal(old state, asked, limits) {
+      some(refusal) => fails refusal
+      none => succeeds and result is :created(hold) and is_due(old state, asked, hold)
+    }
+  }
+
+  // Neither a refusal nor a repeat changes anything.
+  claim if fails or result is :repeated(_) { identical(state, old state) }
+
+  // The hold in the answer is the one that's stored, and no other that counts is touched.
+  claim if succeeds and result is :created(hold) and (old state).is_valid() {
+    state.holds.row(hold.id) == some(hold)
+      and identical(state, State { ..old state, holds: state.holds, last_id: hold.id })
+      and every id: Int {
+        id == hold.id or kept_hold(state, id) == kept_hold(old state, id)
+      }
+  }
+
   HoldRequest { pump, ref, driver, ml } = asked
   same_ref = state.holds.find(it => it.ref, (pump, ref))
   if same_ref is some((_, first)) and not state.is_purged(first.day()) {
@@ -128,7 +156,7 @@ pub fn request_hold(edit state: State, asked: HoldRequest, limits: Limits = Limi
     :refused(refusal) => fail refusal
   }
 
-  require_room(state, pump, limits)
+  if lack_of_room(state, pump, limits) is some(refusal) { fail refusal }
   state.last_id += 1
   hold = Hold {
     id: state.last_id,
@@ -145,13 +173,47 @@ pub fn request_hold(edit state: State, asked: HoldRequest, limits: Limits = Limi
   :created(hold)
 }
 
-fn require_room(state: State, pump: Str, limits: Limits) {
+spec fn has_ref(state: State, id: Int, asked: HoldRequest) -> Bool {
+  kept_hold(state, id) is some(hold) and hold.pump == asked.pump and hold.ref == asked.ref
+}
+
+// R7 in the spec's own words, apart from its last two reasons, whose counts are only tested.
+spec fn due_refusal(state: State, asked: HoldRequest, limits: Limits) -> Refusal? {
+  settings = state.drivers.row(asked.driver) else return :not_found
+  if settings.blocked { return :blocked }
+  if state.fills(asked.driver, state.now / 86_400) >= settings.daily_fills { return :daily_fills }
+  if left_today(state, asked.driver) <= 0 { return :daily_volume }
+  lack_of_room(state, asked.pump, limits)
+}
+
+spec fn left_today(state: State, driver: Str) -> Int {
+  today = state.now / 86_400
+  daily_ml = state.drivers.row(driver)?.daily_ml else 0
+  daily_ml - state.settled_ml(driver, today) - state.held_ml(driver, today)
+}
+
+// R8
+spec fn is_due(state: State, asked: HoldRequest, hold: Hold) -> Bool {
+  hold.id == state.last_id + 1
+    and hold.pump == asked.pump
+    and hold.ref == asked.ref
+    and hold.driver == asked.driver
+    and hold.asked_ml == asked.ml
+    and hold.granted_ml == min(asked.ml, left_today(state, asked.driver))
+    and hold.created_at == state.now
+    and hold.outcome is :pending
+}
+
+fn lack_of_room(state: State, pump: Str, limits: Limits) -> Refusal? {
+  claim result is none | some(:too_many_open) | some(:full)
+
   open = state.holds.all_by(it => it.pending).under(pump).after((pump, state.now)).count()
-  if open >= limits.open_per_pump { fail Refusal.too_many_open }
+  if open >= limits.open_per_pump { return :too_many_open }
 
   of_pump =
     state.holds.all_by(it => it.pump_day).under(pump).from((pump, state.first_kept_day)).count()
-  if of_pump >= limits.holds_per_pump or stored_holds(state) >= limits.holds { fail Refusal.full }
+  if of_pump >= limits.holds_per_pump or stored_holds(state) >= limits.holds { return :full }
+  none
 }
 
 fn stored_holds(state: State) -> Size {
@@ -173,12 +235,13 @@ pub fn hold_for(state: State, caller: Str, id: HoldId) -> Hold {
 // The hold with this id, unless it's purged or R14 hides it from the caller. Like the other spec
 // functions here, it calls none of the code that it judges.
 pub spec fn own_hold(state: State, caller: Str, id: Int) -> Hold? {
-  hold = try state.holds.row(id)
-  if is_kept(state, hold) and roles.is_theirs(caller, hold) { hold } else { none }
+  hold = try kept_hold(state, id)
+  if roles.is_theirs(caller, hold) { hold } else { none }
 }
 
-spec fn is_kept(state: State, hold: Hold) -> Bool {
-  hold.created_at / 86_400 >= state.first_kept_day
+spec fn kept_hold(state: State, id: Int) -> Hold? {
+  hold = try state.holds.row(id)
+  if hold.created_at / 86_400 >= state.first_kept_day { hold } else { none }
 }
 
 // Whether `hold` is now stored under `id`, and all else is as it was.

@@ -107,6 +107,14 @@ pub State is saved_state.Stored {
     kept_starts = tx.keeps_rule("a new hold is open, and dated now", start_open)
     proved require kept_starts
 
+    within_caps = holds.all_changes(before.holds, (_, old_hold, new_hold) => {
+      hold = new_hold else return true
+      old_hold is not none or after.is_within_caps(hold.driver)
+    })
+
+    kept_caps = tx.keeps_rule("a new hold leaves its driver within the caps", within_caps)
+    proved require kept_caps
+
     ends_once = holds.all_changes(before.holds, (_, old_hold, new_hold) => {
       was = old_hold else return true
       hold = new_hold else return true

@@ -87,6 +87,38 @@ test "a new hold is open, and dated now" {
   expect broken_by(state => state.add(hold)) == "a new hold is open, and dated now"
 }
 
+test "a new hold leaves its driver within the caps" {
+  // Ann has one open hold of 9 today, so another takes exactly her 18 and her two fills.
+  expect allows(state => state.add(new_hold))
+
+  rule = "a new hold leaves its driver within the caps"
+  expect broken_by(state => state.add(Hold { ..new_hold, asked_ml: 10, granted_ml: 10 })) == rule
+  expect broken_by(state => state.add(Hold { ..new_hold, driver: "nobody" })) == rule
+
+  // Each of these would fit alone.
+  two_fills = broken_by(state => {
+    for id in 7..=8 {
+      state.add(Hold { ..hold_of(id, created_at: noon), granted_ml: 1 })
+    }
+  })
+
+  expect two_fills == rule
+
+  while_blocked = broken_by(state => {
+    state.drivers.put("ann", Settings { daily_ml: 18, daily_fills: 2, blocked: true })
+    state.add(new_hold)
+  })
+
+  expect while_blocked == rule
+}
+
+test "a settlement or a lower cap may leave a driver over the caps" {
+  expect allows(state => state.end(5, settled(2_000_000)))
+  expect allows(state => {
+    state.drivers.put("ann", Settings { daily_ml: 0, daily_fills: 0, blocked: true })
+  })
+}
+
 test "a hold changes only by ending, and only once" {
   rule = "a hold changes only by ending, and only once"
   expect allows(state => state.end(2, each(settled(5), :cancelled)))

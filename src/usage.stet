@@ -17,6 +17,15 @@ pub fn State.usage(self, driver: Str, day: Day) -> Tally {
   allowance.tally(stored, driver, day, @now)
 }
 
+// Whether the driver exists, isn't blocked, and has passed neither of today's caps.
+fn State.is_within_caps(self, driver: Str) -> Bool {
+  settings = @drivers.get(driver) else return false
+  used = @usage(driver, @today())
+  not settings.blocked
+    and used.fills <= settings.daily_fills
+    and used.settled_ml + used.held_ml <= settings.daily_ml
+}
+
 // R5, over every stored hold.
 pub spec fn State.settled_ml(self, driver: Str, day: Int) -> Int {
   @holds.sum(hold => allowance.adds_to_settled(hold, driver, day))
