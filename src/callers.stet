@@ -5,32 +5,53 @@ import server/verbs { NoDatabase }
 import ./refusal { Refusal }
 import ./roles { role_of }
 
-pub check Manager { pub readonly caller: SignedIn<Text> }
+// A caller who may change the data.
+pub trait Writer {
+  allows(name: Str) -> Bool
+  signed_in(self) -> SignedIn<Text>
+}
+
+pub check Manager { caller: SignedIn<Text> }
+
+pub Manager is Writer {
+  fn allows(name: Str) -> Bool { role_of(name) == :manager }
+  fn signed_in(self) -> SignedIn<Text> { @caller }
+}
 
 pub Manager is verbs.Caller<Text> {
   checks = ["not a pump", "not a driver"]
   fn admit(take by: SignedIn<Text>, _given: (), edit _tx: NoDatabase) -> Manager {
-    if role_of(by.id) != :manager { fail Refusal.forbidden.as_error() }
+    if not Manager.allows(by.id) { fail Refusal.forbidden.as_error() }
     Manager { caller: by }
   }
 }
 
-pub check Pump { pub readonly caller: SignedIn<Text> }
+pub check Pump { caller: SignedIn<Text> }
+
+pub Pump is Writer {
+  fn allows(name: Str) -> Bool { role_of(name) == :pump }
+  fn signed_in(self) -> SignedIn<Text> { @caller }
+}
 
 pub Pump is verbs.Caller<Text> {
   checks = ["not the manager", "not a driver"]
   fn admit(take by: SignedIn<Text>, _given: (), edit _tx: NoDatabase) -> Pump {
-    if role_of(by.id) != :pump { fail Refusal.forbidden.as_error() }
+    if not Pump.allows(by.id) { fail Refusal.forbidden.as_error() }
     Pump { caller: by }
   }
 }
 
-pub check ManagerOrPump { pub readonly caller: SignedIn<Text> }
+pub check ManagerOrPump { caller: SignedIn<Text> }
+
+pub ManagerOrPump is Writer {
+  fn allows(name: Str) -> Bool { role_of(name) != :driver }
+  fn signed_in(self) -> SignedIn<Text> { @caller }
+}
 
 pub ManagerOrPump is verbs.Caller<Text> {
   checks = ["not a driver"]
   fn admit(take by: SignedIn<Text>, _given: (), edit _tx: NoDatabase) -> ManagerOrPump {
-    if role_of(by.id) == :driver { fail Refusal.forbidden.as_error() }
+    if not ManagerOrPump.allows(by.id) { fail Refusal.forbidden.as_error() }
     ManagerOrPump { caller: by }
   }
 }
@@ -47,6 +68,10 @@ pub ManagerOrThatDriver is verbs.Caller<Text> {
     path: DriverInPath,
     edit _tx: NoDatabase,
   ) -> ManagerOrThatDriver {
+    claim succeeds
+      == (by.id == "admin"
+        or (not by.id.starts_with("pump-") and path.name.read() returns name and name == by.id))
+
     is_allowed = match role_of(by.id) {
       :manager => true
       :pump => false

@@ -4,7 +4,7 @@ import server/http { Later, Request, Response, SignedIn }
 import server/rules
 import server/verbs { Verbs }
 import ./allowance { Settings }
-import ./callers { Manager, ManagerOrPump, ManagerOrThatDriver, Pump }
+import ./callers { Manager, ManagerOrPump, ManagerOrThatDriver, Pump, Writer }
 import ./clock { Day, Time }
 import ./fleet { HoldRequest }
 import ./holds { Hold, HoldState }
@@ -31,16 +31,18 @@ pub fn add_routes(edit router: http.Router<Text>) {
 }
 
 // Makes one change to the data, which is on disk before the answer is sent. A refusal saves
-// nothing.
-inline fn save(
+// nothing. `change` is given the caller's name.
+inline fn save<W: Writer>(
   request: Request,
-  caller: SignedIn<Text>,
+  by: W,
   makes_room: Bool = false,
-  change: pure fn(edit State) -> Response fails Refusal,
+  change: pure fn(edit State, Str) -> Response fails Refusal,
 ) -> Response {
-  database.write(request, rules.caller(caller).ignore_idempotency_key(), (state, tx) => {
+  database.write(request, rules.caller(by.signed_in()).ignore_idempotency_key(), (state, tx) => {
+    // The role was tested before the body was read, but the rules' proofs see only this change.
+    if not W.allows(tx.user_id) { fail Refusal.forbidden.as_error() }
     if makes_room { tx.allow_when_full() }
-    change(edit state) catch refusal { fail refusal.as_error() }
+    change(edit state, tx.user_id) catch refusal { fail refusal.as_error() }
   })
 }
 
@@ -59,7 +61,7 @@ data ClockSent is Json { now: json.Number }
 
 fn set_clock(by: Manager, request: Request, sent: ClockSent) -> Response {
   now = valid(Time.of(integer(sent.now)))
-  save(request, by.caller, state => {
+  save(request, by, (state, _) => {
     fleet.set_clock(edit state, now)
     http.json_of(200, clock_reply(now))
   })
@@ -82,7 +84,7 @@ fn put_driver(by: Manager, request: Request, name: Later<Text>, sent: SettingsSe
     blocked: sent.blocked,
   }
 
-  save(request, by.caller, state => {
+  save(request, by, (state, _) => {
     fleet.put_driver(edit state, driver, settings)
     http.json_of(200, driver_reply(driver, settings))
   })
@@ -195,10 +197,12 @@ data HoldSent is Json { ref: Name, driver: Name, ml: json.Number }
 
 fn request_hold(by: Pump, request: Request, sent: HoldSent) -> Response {
   ml = valid(Volume.of(integer(sent.ml)))
-  asked = HoldRequest { pump: by.caller.id, ref: sent.ref, driver: sent.driver, ml }
-  save(request, by.caller, state => match fleet.request_hold(edit state, asked) {
-    :created(hold) => http.json_of(201, hold_reply(hold, state.now))
-    :repeated(hold) => http.json_of(200, hold_reply(hold, state.now))
+  save(request, by, (state, pump) => {
+    asked = HoldRequest { pump, ref: sent.ref, driver: sent.driver, ml }
+    match fleet.request_hold(edit state, asked) {
+      :created(hold) => http.json_of(201, hold_reply(hold, state.now))
+      :repeated(hold) => http.json_of(200, hold_reply(hold, state.now))
+    }
   })
 }
 
@@ -212,16 +216,16 @@ data SettlementSent is Json { ml: json.Number }
 fn settle(by: Pump, request: Request, id: Later<Text>, sent: SettlementSent) -> Response {
   hold_id = wire.id_in(id)
   ml = valid(Volume.of(integer(sent.ml)))
-  save(request, by.caller, state => {
-    hold = fleet.settle(edit state, by.caller.id, hold_id, ml)
+  save(request, by, (state, pump) => {
+    hold = fleet.settle(edit state, pump, hold_id, ml)
     http.json_of(200, hold_reply(hold, state.now))
   })
 }
 
 fn cancel(by: ManagerOrPump, request: Request, id: Later<Text>) -> Response {
   hold_id = wire.id_in(id)
-  save(request, by.caller, state => {
-    hold = fleet.cancel(edit state, by.caller.id, hold_id)
+  save(request, by, (state, caller) => {
+    hold = fleet.cancel(edit state, caller, hold_id)
     http.json_of(200, hold_reply(hold, state.now))
   })
 }
@@ -231,7 +235,7 @@ data PurgeReply is Json { removed: Int }
 
 fn purge(by: Manager, request: Request, sent: PurgeSent) -> Response {
   before_day = valid(Day.of(integer(sent.before_day)))
-  save(request, by.caller, makes_room: true, state => {
+  save(request, by, makes_room: true, (state, _) => {
     http.json_of(200, PurgeReply { removed: fleet.purge(edit state, before_day) })
   })
 }

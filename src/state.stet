@@ -146,6 +146,25 @@ pub State is saved_state.Stored {
     kept_holds = tx.keeps_rule("only a purged hold is removed", only_purged)
     proved require kept_holds
 
+    by_manager = tx.user_id == "admin"
+    only_manager = by_manager
+      or (now == before.now
+        and first_kept_day == before.first_kept_day
+        and drivers.all_changes(before.drivers, (_, _, _) => false))
+    kept_manager =
+      tx.keeps_rule("only the manager sets the time or a driver, or purges", only_manager)
+    proved require kept_manager
+
+    only_its_pump = holds.all_changes(before.holds, (_, _, new_hold) => {
+      hold = new_hold else return true
+      (hold.pump == tx.user_id and hold.pump.starts_with("pump-"))
+        or (by_manager and hold.outcome is :cancelled)
+    })
+
+    kept_pump =
+      tx.keeps_rule("a hold is its pump's, though the manager may cancel it", only_its_pump)
+    proved require kept_pump
+
     if not tx.skips_proof {
       proved require if before.is_valid() { after.is_valid() }
     }

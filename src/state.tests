@@ -38,15 +38,17 @@ fn sample_state() -> State {
 }
 
 // Returns the name of the first rule that the change breaks.
-fn broken_by(change: fn(edit State)) -> Text? {
+fn broken_by(caller: Str = "pump-a", change: fn(edit State)) -> Text? {
   before = sample_state()
-  var after = copy before, tx = saved_state.fake_tx("", Moment.epoch())
+  var after = copy before, tx = saved_state.fake_tx(caller, Moment.epoch())
   change(edit after)
   saved_state.run_rules(before, after, edit tx)
   "{(try tx.broken_rule).text()}"
 }
 
-fn allows(change: fn(edit State)) -> Bool { broken_by(change) is none }
+fn allows(caller: Str = "pump-a", change: fn(edit State)) -> Bool {
+  broken_by(caller, change) is none
+}
 
 fn State.add(edit self, hold: Hold) {
   @last_id = hold.id
@@ -60,7 +62,7 @@ fn State.end(edit self, id: Int, outcome: Outcome) {
 const new_hold = hold_of(7, created_at: noon)
 
 test "time never goes back" {
-  expect allows(state => state.now += 1)
+  expect allows("admin", state => state.now += 1)
   expect broken_by(state => state.now -= 1) == "time never goes back"
 }
 
@@ -114,7 +116,7 @@ test "a new hold leaves its driver within the caps" {
 
 test "a settlement or a lower cap may leave a driver over the caps" {
   expect allows(state => state.end(5, settled(2_000_000)))
-  expect allows(state => {
+  expect allows("admin", state => {
     state.drivers.put("ann", Settings { daily_ml: 0, daily_fills: 0, blocked: true })
   })
 }
@@ -137,13 +139,13 @@ test "a settlement has its true time and lateness" {
 }
 
 test "a purge is final, and spares the last 90 days" {
-  expect allows(state => state.first_kept_day = 2)
+  expect allows("admin", state => state.first_kept_day = 2)
   expect broken_by(state => state.first_kept_day = each(0, 3))
     == "a purge is final, and spares the last 90 days"
 }
 
 test "only a purged hold is removed" {
-  expect allows(state => {
+  expect allows("admin", state => {
     state.first_kept_day = 2
     state.holds.remove(3)
   })
@@ -164,4 +166,26 @@ test "usage keeps days apart at the first and last times that there are" {
   expect state.usage("ann", 47_481) == Tally { settled_ml: 8, held_ml: 9, fills: 2 }
   expect state.usage("ann", 47_482) == Tally { settled_ml: 16, held_ml: 9, fills: 2 }
   expect state.usage(each("an", "anne"), 0) == Tally {}
+}
+
+test "only the manager sets the time or a driver, or purges" {
+  rule = "only the manager sets the time or a driver, or purges"
+  caller = each("pump-a", "ann", "")
+  more = Settings { daily_ml: 19, daily_fills: 2, blocked: false }
+  expect broken_by(caller, state => state.now += 1) == rule
+  expect broken_by(caller, state => state.first_kept_day = 2) == rule
+  for name in ["ann", "bo"] {
+    expect broken_by(caller, state => state.drivers.put(name, more)) == rule
+  }
+}
+
+test "a hold is its pump's, though the manager may cancel it" {
+  rule = "a hold is its pump's, though the manager may cancel it"
+  for caller in ["admin", "pump-b", "ann", ""] {
+    expect broken_by(caller, state => state.add(new_hold)) == rule
+    expect broken_by(caller, state => state.end(2, settled(5))) == rule
+    expect allows(caller, state => state.end(2, :cancelled)) == (caller == "admin")
+  }
+
+  expect broken_by("ann", state => state.add(Hold { ..new_hold, pump: "ann" })) == rule
 }
