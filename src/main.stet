@@ -10,6 +10,7 @@ import server/config
 import server/http
 import server/saved_state
 import ./fleet
+import ./privacy
 import ./routes
 import ./state { database }
 import ./sweeper
