@@ -71,7 +71,7 @@ pub fn settle(hold: Hold, ml: Volume, now: Time) -> (Verdict, Hold) {
   }
 }
 
-spec fn is_settled_with(hold: Hold, ml: Int) -> Bool {
+pub spec fn is_settled_with(hold: Hold, ml: Int) -> Bool {
   hold.outcome is :settled(settlement) and settlement.ml == ml
 }
 

@@ -2,6 +2,7 @@
 import json { Json }
 import server/http { Later, Request, Response, SignedIn }
 import server/rules
+import server/saved_state
 import server/verbs { Verbs }
 import ./allowance { Settings }
 import ./callers { Manager, ManagerOrPump, ManagerOrThatDriver, Pump, Writer }
@@ -44,6 +45,11 @@ inline fn save<W: Writer>(
     if makes_room { tx.allow_when_full() }
     change(edit state, tx.user_id) catch refusal { fail refusal.as_error() }
   })
+}
+
+// Whether the store gave this answer, which it does only once the change is saved.
+spec fn is_from_store(answer: Response) -> Bool {
+  last saved_state.Database.write returned saved and identical(saved, answer)
 }
 
 // Answers from the data as it was at one moment.
@@ -196,6 +202,8 @@ fn hold_reply(hold: Hold, now: Time) -> HoldReply {
 data HoldSent is Json { ref: Name, driver: Name, ml: json.Number }
 
 fn request_hold(by: Pump, request: Request, sent: HoldSent) -> Response {
+  claim if succeeds { is_from_store(result) }
+
   ml = valid(Volume.of(integer(sent.ml)))
   save(request, by, (state, pump) => {
     asked = HoldRequest { pump, ref: sent.ref, driver: sent.driver, ml }
@@ -214,9 +222,16 @@ fn show_hold(caller: SignedIn<Text>, request: Request, id: Later<Text>) -> HoldR
 data SettlementSent is Json { ml: json.Number }
 
 fn settle(by: Pump, request: Request, id: Later<Text>, sent: SettlementSent) -> Response {
+  claim if succeeds { is_from_store(result) }
+
   hold_id = wire.id_in(id)
   ml = valid(Volume.of(integer(sent.ml)))
   save(request, by, (state, pump) => {
+    // This route records the volume that was sent, on the hold that was named.
+    claim if succeeds {
+      state.holds.row(hold_id) is some(stored) and holds.is_settled_with(stored, ml)
+    }
+
     hold = fleet.settle(edit state, pump, hold_id, ml)
     http.json_of(200, hold_reply(hold, state.now))
   })
