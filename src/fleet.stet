@@ -16,6 +16,10 @@ pub data Limits {
 }
 
 pub fn set_clock(edit state: State, now: Time) {
+  claim succeeds
+    == (old state.now <= now and (old state.now == 0 or now <= old state.now + 2_678_400))
+  claim if succeeds { identical(state, State { ..old state, now }) }
+
   if clock.step_refusal(state.now, now) is some(refusal) { fail refusal }
   state.now = now
 }
@@ -26,6 +30,14 @@ pub fn settings_of(state: State, driver: Name) -> Settings {
 
 // Creates the driver, or replaces its settings (R2).
 pub fn put_driver(edit state: State, name: Name, settings: Settings, limits: Limits = Limits {}) {
+  claim succeeds
+    == ((old state).drivers.row(name) is not none or (old state).drivers.size() < limits.drivers)
+  claim if succeeds {
+    state.drivers.row(name) == some(settings)
+      and state.drivers.differs_only_at((old state).drivers, name)
+      and identical(state, State { ..old state, drivers: state.drivers })
+  }
+
   if not state.drivers.has(name) and state.drivers.size() >= limits.drivers { fail Refusal.full }
   state.drivers.put(name, settings)
 }
@@ -234,12 +246,13 @@ pub fn hold_for(state: State, caller: Str, id: HoldId) -> Hold {
 
 // The hold with this id, unless it's purged or R14 hides it from the caller. Like the other spec
 // functions here, it calls none of the code that it judges.
-pub spec fn own_hold(state: State, caller: Str, id: Int) -> Hold? {
+spec fn own_hold(state: State, caller: Str, id: Int) -> Hold? {
   hold = try kept_hold(state, id)
   if roles.is_theirs(caller, hold) { hold } else { none }
 }
 
-spec fn kept_hold(state: State, id: Int) -> Hold? {
+// The hold with this id, unless it's purged.
+pub spec fn kept_hold(state: State, id: Int) -> Hold? {
   hold = try state.holds.row(id)
   if hold.created_at / 86_400 >= state.first_kept_day { hold } else { none }
 }
@@ -302,6 +315,16 @@ const days_kept = 90
 
 // Purges the holds of the days before `before_day`, and returns how many there were (R13).
 pub fn purge(edit state: State, before_day: Day) -> Int {
+  claim if before_day > state.now / 86_400 - 90 { fails :too_recent } else { succeeds }
+  claim if succeeds {
+    every id: Int {
+      kept_hold(state, id) == match kept_hold(old state, id) {
+        some(hold) if hold.created_at / 86_400 >= before_day => some(hold)
+        else => none
+      }
+    }
+  }
+
   if before_day > state.today() - days_kept { fail Refusal.too_recent }
   stored_before = stored_holds(state)
   state.first_kept_day = max(state.first_kept_day, before_day)

@@ -1,6 +1,7 @@
 // Frees the memory and disk that purged holds take. No answer depends on how far it has got, and
 // after a restart it goes on from what's left.
 import server/rules
+import ./fleet
 import ./state { State, database }
 
 // Small enough that a pump's call never waits long for a batch.
@@ -18,6 +19,8 @@ pub fn run() {
 
 // Removes the rows of at most `most` purged holds.
 pub fn sweep(edit state: State, most: Int) {
+  claim every id: Int { fleet.kept_hold(state, id) == fleet.kept_hold(old state, id) }
+
   for id in purged_ids(state, most) { state.holds.remove(id) }
 }
 
