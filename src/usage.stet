@@ -106,7 +106,5 @@ proof fn totals_agree(all: SpecMap<Int, Hold>, found: SpecMap<Int, Hold>, amount
   if all.size() > 0 {
     id = all.entry_list()[0].key
     totals_agree(all.without(id), found.without(id), amount)
-  } else {
-    prove if found.size() > 0 { found.has(found.entry_list()[0].key) }
   }
 }
