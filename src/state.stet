@@ -26,8 +26,8 @@ pub fn State.today(self) -> Day { clock.day_of(@now) }
 
 pub fn State.is_purged(self, day: Day) -> Bool { day < @first_kept_day }
 
-// What claims may take for granted of the stored data. It holds at the start, and `rules` ends by
-// showing that every change keeps it.
+// What claims may take for granted of the stored data. It holds at the start, and `rules`
+// shows that every change keeps it.
 pub spec fn State.is_valid(self) -> Bool {
   @first_kept_day <= @now / 86_400 and every id: Int {
     if @holds.row(id) is some(hold) { hold.id == id and id <= @last_id }
@@ -107,13 +107,24 @@ pub State is saved_state.Stored {
     kept_starts = tx.keeps_rule("a new hold is open, and dated now", start_open)
     proved require kept_starts
 
-    within_caps = holds.all_changes(before.holds, (_, old_hold, new_hold) => {
-      hold = new_hold else return true
-      old_hold is not none or after.is_within_caps(hold.driver)
-    })
+    // Testing the caps would tally the day again for each new hold, so they're left to their proof.
+    // Only tests skip that.
+    if tx.skips_proof {
+      within_caps = holds.all_changes(before.holds, (_, old_hold, new_hold) => {
+        hold = new_hold else return true
+        old_hold is not none or after.is_within_caps(hold.driver)
+      })
 
-    kept_caps = tx.keeps_rule("a new hold leaves its driver within the caps", within_caps)
-    proved require kept_caps
+      tx.guard_rule("a new hold leaves its driver within the caps", within_caps)
+    } else {
+      proved require if before.is_valid() {
+        every id: Int {
+          if before.holds.row(id) is none and holds.row(id) is some(hold) {
+            after.keeps_caps(hold.driver)
+          }
+        }
+      }
+    }
 
     ends_once = holds.all_changes(before.holds, (_, old_hold, new_hold) => {
       was = old_hold else return true

@@ -18,7 +18,18 @@ pub fn State.usage(self, driver: Str, day: Day) -> Tally {
 }
 
 // Whether the driver exists, isn't blocked, and has passed neither of today's caps.
+spec fn State.keeps_caps(self, driver: Str) -> Bool {
+  today = @now / 86_400
+  @drivers.row(driver) is some(settings)
+    and not settings.blocked
+    and @fills(driver, today) <= settings.daily_fills
+    and @settled_ml(driver, today) + @held_ml(driver, today) <= settings.daily_ml
+}
+
+// The same in code, through which tests check that the rule refuses what it should.
 fn State.is_within_caps(self, driver: Str) -> Bool {
+  claim if @is_valid() { result == @keeps_caps(driver) }
+
   settings = @drivers.get(driver) else return false
   used = @usage(driver, @today())
   not settings.blocked
