@@ -1,5 +1,5 @@
 // The spec's table of failures: what's refused, and which check comes first.
-import server/scenarios { anonymous }
+import server/scenarios { anonymous, set_disk_fault }
 import ./clients { client, outcome, put_driver, with_server, with_settings }
 
 with scenarios
@@ -149,5 +149,27 @@ test "a path of over 4,096 bytes is refused in the usual form of body" {
   with_server(() => {
     expect outcome(client("ann").get("/".pad_end(4096, 'a'))) == "404 not_found"
     expect outcome(client("ann").get("/".pad_end(4097, 'a'))) == "414 long_address"
+  })
+}
+
+test "a GET route answers HEAD, a URL is percent-decoded, and a body's type isn't checked" {
+  with_server(() => {
+    expect outcome(client("admin").put("/drivers/%61nn", settings, :text)) == "200"
+    expect client("ann").get("/drivers/an%6E/usage?day=%30%31").int_at("day") == 1
+    head = client("ann").call("HEAD", "/drivers/ann", "")
+    expect head.status() == 200 and head.body == ""
+    expect client("bo").call("HEAD", "/drivers/ann", "").status() == 403
+  })
+}
+
+test "a full disk and a slow client are refused in the usual form of body, and change nothing" {
+  with_server(() => {
+    set_disk_fault(:full)
+    expect put_ann(settings) == "507 full"
+    set_disk_fault(:ok)
+
+    slow = client("admin").with_timeout(2h).with_slow_body(90m)
+    expect outcome(slow.put("/drivers/ann", settings)) == "408 slow"
+    expect outcome(client("admin").get("/drivers/ann")) == "404 not_found"
   })
 }
