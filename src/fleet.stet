@@ -244,8 +244,7 @@ pub fn hold_for(state: State, caller: Str, id: HoldId) -> Hold {
   hold
 }
 
-// The hold with this id, unless it's purged or R14 hides it from the caller. Like the other spec
-// functions here, it calls none of the code that it judges.
+// The hold with this id, unless it's purged or R14 hides it from the caller.
 spec fn own_hold(state: State, caller: Str, id: Int) -> Hold? {
   hold = try kept_hold(state, id)
   if roles.is_theirs(caller, hold) { hold } else { none }
@@ -316,6 +315,7 @@ const days_kept = 90
 // Purges the holds of the days before `before_day`, and returns how many there were (R13).
 pub fn purge(edit state: State, before_day: Day) -> Int {
   claim if before_day > state.now / 86_400 - 90 { fails :too_recent } else { succeeds }
+  claim identical(state, State { ..old state, first_kept_day: state.first_kept_day })
   claim if succeeds {
     every id: Int {
       kept_hold(state, id) == match kept_hold(old state, id) {
