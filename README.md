@@ -20,19 +20,35 @@ In another terminal, give Ann a cap, ask for a hold and settle it:
 It listens on 127.0.0.1 alone, so put a proxy with TLS in front of it for real pumps. With a million holds of the longest names it took 560 MB of memory, and 4 seconds to restart. Allow it twice that memory.
 
 ## What's proved
-- **Grants (P1).** Given a day's tally, a grant is made exactly when the driver isn't blocked and has a fill and some volume left. It's the most that both the request and the cap allow.
-- **Tallies (P2).** The tally of a list of holds is R5's sums and count, and no hold is both settled and held. Recounting that list with a newly granted hold never finds the driver over a cap. Finding the day's stored holds for the list is only tested.
-- **Settling (P3).** A settlement is accepted exactly when the hold is open, expired or settled with that volume. It's late exactly when the hold had expired. Its retry is accepted, and no later settlement or cancellation changes it. That the route saves it is only tested.
-- **The stored data.** No route can move the time back, delete a driver, reuse an id, or change a hold except to settle or cancel it once. None can purge the last 90 days, or delete a hold that wasn't purged. These assume that the library's store works as it says, and are also checked at every change.
-- **Privacy.** The lookup by id never returns a hold to a caller other than the manager or one whom the hold names. Which roles may use which route is only tested.
+All that's said of stored data assumes that the library's store and its indexes work as they say. The proofs are about calls that don't panic.
+
+### Of every change, whichever route makes it
+- **Caps.** A new hold's driver exists and isn't blocked. A recount of all stored holds, with the new one, is within both of that day's caps.
+- **Holds.** A new hold is open, is dated now and has an id that was never used. It then changes only by being settled or cancelled, once. A settlement is dated now, and is late exactly when the hold had expired.
+- **What stays.** The time never goes back, and no driver is deleted. No purge is undone or reaches the last 90 days, and only a purged hold is deleted.
+- **Who.** Only the manager sets the time or a driver, or purges. Only its own pump makes or settles a hold, and only that pump or the manager cancels it. That a token gives the right name is only tested.
+
+All but the caps are also checked at run time, at every change. That no pump has a ref twice is checked then too, by the store.
+
+### Of each call
+These are about the function that a route calls. Reading the request, passing on its values and writing the JSON are only tested, except as said under Settling.
+
+- **Grants (P1) and tallies (P2)** are as the spec promises.
+- **Usage.** The settled volume, held volume and fills are R5's sums and count over all of that driver's stored holds of the day, or 0 if it's purged. The `available_ml` and `over_ml` in the answer are only tested.
+- **Asking for a hold.** A repeat gets the stored hold or `ref_conflict`. Any other request gets R7's first refusal, or else R8's hold, which is stored as it's answered. A repeat or a refusal changes nothing. The server passes the spec's limits, but the counts behind `too_many_open` and `full` are only tested.
+- **Settling (P3) and cancelling.** Each gets exactly the answer of R9 to R11, whatever the caps and limits. The hold in the answer is the one that's stored, and nothing else changes. A settlement's retry is accepted and changes nothing. The route answers with success only if the store accepted a change in which that hold is settled with that volume. That this then survives a crash is only tested.
+- **Lists.** A page has only that driver's stored holds of that day above `after`, in rising order, and at most 100. It skips none, and has a `next` exactly when more match.
+- **The clock, drivers and purges.** Each is accepted exactly when the spec says, and has the effect that it says. A sweep changes no hold that isn't purged. A purge's `removed` is only tested.
+- **Privacy.** A hold is found exactly when it's the caller's own or the caller is the manager. Adding, changing or removing someone else's makes no difference to showing, settling or cancelling any hold, or to a driver's usage. The check for reading a driver admits just the manager and that driver. That the three routes use this check, and that `GET /holds/{id}` passes the real caller, is only tested. Nothing is said of timing, or of what the spec itself gives away: ids show how many holds were made, and a pump that asks learns what a driver has left.
 
 ## What's only tested
 - Calls made at once (P4), in src/races.tests, and kills, power losses and a failing disk (P5), in src/crashes.tests. test/races_and_kills.py tries races and kills on the built program.
 - Agreement with a plain model over random calls (P6), in src/agreement.tests.
-- Repeats of a ref, lists, usage replies, that purged holds count nowhere, and the words and order of refusals. The store also checks at every change that no pump has a ref twice.
-- The limits. test/limits.py reaches 10,000 drivers, and slow/million_holds.py fills and purges a million holds, which takes a few minutes:
+- That outsiders get the same bytes from the server with and without a secret, in src/privacy.tests.
+- The statuses, words and order of refusals over HTTP, in src/failures.tests.
+- The counts behind the limits on holds. src/fleet.tests reaches 100,000 holds of a pump and 1,000,000 in all, without HTTP or a disk. On the built program, test/limits.py reaches 10,000 drivers, and slow/million_holds.py fills and purges a million holds, which takes a few minutes:
 
       PROGRAM=tmp/main PORT=8081 slow/million_holds.py
 
 ## The code
-In src/, holds.stet, allowance.stet and clock.stet are the rules as pure functions. fleet.stet applies them to the data in state.stet, and sweeper.stet deletes what a purge left. routes.stet, callers.stet and wire.stet are the HTTP.
+In src/, holds.stet, allowance.stet and clock.stet are the rules as pure functions. fleet.stet applies them to the data in state.stet, whose part usage.stet adds up a day, and sweeper.stet deletes what a purge left. routes.stet, callers.stet and wire.stet are the HTTP. privacy.stet has only proofs.
