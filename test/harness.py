@@ -17,7 +17,8 @@ def token_of(name):
 class Server:
     """Use it in a `with`, which starts it on an empty folder and kills it at the end."""
 
-    def __init__(self, callers):
+    def __init__(self, callers, **more_settings):
+        self.more_settings = more_settings
         self.tokens = ",".join(f"{name}:{token_of(name)}" for name in ["admin", *callers])
 
     def __enter__(self):
@@ -35,7 +36,7 @@ class Server:
 
     def start(self):
         data = os.path.join(self.folder.name, "data")
-        settings = {"PORT": str(PORT), "DATA": data, "TOKENS": self.tokens}
+        settings = {"PORT": str(PORT), "DATA": data, "TOKENS": self.tokens, **self.more_settings}
         with open(self.log_path, "a") as log:
             self.process = subprocess.Popen([os.environ["PROGRAM"]], env=settings, stdout=log, stderr=log)
         deadline = time.monotonic() + 120
