@@ -12,7 +12,8 @@ def advance(admin, seconds):
 
 def fill(pump, driver):
     """Asks for holds until memory is full, and returns how many were made."""
-    admin, clients, made = Client("admin"), [Client(pump) for _ in range(32)], 0
+    # So small a server runs few calls at once, and may turn more away with 503.
+    admin, clients, made = Client("admin"), [Client(pump) for _ in range(8)], 0
     while True:
         advance(admin, 900)
         answers = together(clients, [asking(os.urandom(32).hex(), driver) for _ in clients])
@@ -40,4 +41,7 @@ def purge_makes_room(memory, pump, driver):
             made += fill(pump, driver)
 
 
+# The room that's left for a sweep is a share of the limit, so a small limit is the hardest. In 24M
+# or less, the server library itself runs out. These are the shortest names, and the longest.
+purge_makes_room("32M", "pump-", "d")
 purge_makes_room("32M", "pump-".ljust(64, "p"), "d" * 64)
