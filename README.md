@@ -45,6 +45,7 @@ These are about the function that a route calls. Reading the request, passing on
 - Calls made at once (P4), in src/races.tests, and kills, power losses and a failing disk (P5), in src/crashes.tests. test/races_and_kills.py tries races and kills on the built program.
 - Agreement with a plain model over random calls (P6), in src/agreement.tests.
 - That outsiders get the same bytes from the server with and without a secret, in src/privacy.tests.
+- That a purge makes room when memory is full, in test/full_memory.py.
 - The statuses, words and order of refusals over HTTP, in src/failures.tests.
 - The counts behind the limits on holds. src/fleet.tests reaches 100,000 holds of a pump and 1,000,000 in all, without HTTP or a disk. On the built program, test/limits.py reaches 10,000 drivers, and slow/million_holds.py fills and purges a million holds, which takes a few minutes:
 

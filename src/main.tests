@@ -315,7 +315,7 @@ test "each purge's rows are swept from the disk, and no others" {
   })
 }
 
-test "the sweep goes on past its first batch of 1,000" {
+test "the sweep goes on until it has taken every batch" {
   set_time_limit(120s)
   with_server(() => {
     _ = put_driver("ann", 100, 9)

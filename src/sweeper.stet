@@ -4,8 +4,9 @@ import server/rules
 import ./fleet
 import ./state { State, database }
 
-// Small enough that a pump's call never waits long for a batch.
-const batch_size = 1_000
+// A batch needs memory before it frees any, so it has to fit in what a full server has left. Much
+// smaller ones free too little. test/full_memory.py tries this size.
+const batch_size = 100
 
 // Runs until the server shuts down.
 pub fn run() {
