@@ -1,6 +1,8 @@
 // P5: What was answered survives, and what was cut off is wholly there or wholly absent. `simulate`
 // runs a test many times, with a kill, a power loss or a bad disk at each write in turn.
-import server/scenarios { Reply, becomes_true, kill, power_loss, send_sigterm, start, stored_rows }
+import server/scenarios {
+  Reply, becomes_true, kill, power_loss, send_sigterm, set_disk_fault, start, stored_rows,
+}
 import ./clients {
   advance_to_day, ask, cancel, client, outcome, purge, put_driver, set_clock, settle, with_server,
 }
@@ -85,5 +87,16 @@ test "whatever fails, a purge removes all of its holds or none, and they're swep
     // With no hold left to show it, the next id is still remembered.
     cut_the_power()
     expect ask("pump-a", "a", "ann", 10).int_at("id") == 4
+  })
+}
+
+test "a settlement's retry gets its hold while the disk is full" {
+  with_server(() => {
+    _ = put_driver("ann", 100, 9)
+    _ = ask("pump-a", "r", "ann", 60)
+    first = settle("pump-a", 1, 55)
+    set_disk_fault(:full)
+    expect settle("pump-a", 1, 55).body == first.body
+    expect outcome(ask("pump-a", "new", "ann", 1)) == "507 full"
   })
 }
