@@ -100,3 +100,23 @@ test "a settlement's retry gets its hold while the disk is full" {
     expect outcome(ask("pump-a", "new", "ann", 1)) == "507 full"
   })
 }
+
+test "no repeat that the spec says changes nothing needs the disk" {
+  with_server(() => {
+    _ = put_driver("ann", 100, 9)
+    _ = set_clock(5)
+    for ref in ["settled", "cancelled"] { _ = ask("pump-a", ref, "ann", 10) }
+    _ = (settle("pump-a", 1, 7), cancel("pump-a", 2))
+
+    set_disk_fault(:full)
+    repeat = match each(0..4) {
+      0 => set_clock(5)
+      1 => ask("pump-a", "settled", "ann", 10)
+      2 => cancel(each("admin", "pump-a"), 2)
+      else => settle("pump-a", 1, 7)
+    }
+
+    expect outcome(repeat) == "200"
+    expect outcome(set_clock(6)) == "507 full"
+  })
+}

@@ -263,6 +263,10 @@ spec fn saves_only(was: State, state: State, id: Int, hold: Hold) -> Bool {
     and identical(state, State { ..was, holds: state.holds })
 }
 
+spec fn has_ended(state: State, id: Int) -> Bool {
+  state.holds.row(id) is some(hold) and hold.outcome is not :pending
+}
+
 pub fn settle(edit state: State, caller: Str, id: HoldId, ml: Volume) -> Hold {
   // R9, R10: Each case has one answer, whatever the driver's caps and the service's limits are.
   claim match own_hold(old state, caller, id) {
@@ -283,9 +287,9 @@ pub fn settle(edit state: State, caller: Str, id: HoldId, ml: Volume) -> Hold {
     }
   }
 
-  // The hold in the answer is the one that's stored, so a repeat leaves every row as it was.
+  // The hold in the answer is the one that's stored, and a repeat doesn't write it again.
   claim if succeeds { saves_only(old state, state, id, result) }
-  claim if fails { identical(state, old state) }
+  claim if fails or has_ended(old state, id) { identical(state, old state) }
 
   (verdict, settled) = holds.settle(hold_for(state, caller, id), ml, state.now)
   if verdict is :refused(refusal) { fail refusal }
@@ -302,7 +306,7 @@ pub fn cancel(edit state: State, caller: Str, id: HoldId) -> Hold {
   }
 
   claim if succeeds { saves_only(old state, state, id, result) }
-  claim if fails { identical(state, old state) }
+  claim if fails or has_ended(old state, id) { identical(state, old state) }
 
   (verdict, cancelled) = holds.cancel(hold_for(state, caller, id))
   if verdict is :refused(refusal) { fail refusal }
