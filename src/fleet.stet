@@ -291,9 +291,10 @@ pub fn settle(edit state: State, caller: Str, id: HoldId, ml: Volume) -> Hold {
   claim if succeeds { saves_only(old state, state, id, result) }
   claim if fails or has_ended(old state, id) { identical(state, old state) }
 
-  (verdict, settled) = holds.settle(hold_for(state, caller, id), ml, state.now)
+  stored = hold_for(state, caller, id)
+  (verdict, settled) = holds.settle(stored, ml, state.now)
   if verdict is :refused(refusal) { fail refusal }
-  state.holds.put(id, settled)
+  if stored.outcome is :pending { state.holds.put(id, settled) }
   settled
 }
 
@@ -308,9 +309,10 @@ pub fn cancel(edit state: State, caller: Str, id: HoldId) -> Hold {
   claim if succeeds { saves_only(old state, state, id, result) }
   claim if fails or has_ended(old state, id) { identical(state, old state) }
 
-  (verdict, cancelled) = holds.cancel(hold_for(state, caller, id))
+  stored = hold_for(state, caller, id)
+  (verdict, cancelled) = holds.cancel(stored)
   if verdict is :refused(refusal) { fail refusal }
-  state.holds.put(id, cancelled)
+  if stored.outcome is :pending { state.holds.put(id, cancelled) }
   cancelled
 }
 
