@@ -133,6 +133,34 @@ test "without HOSTS, the name that a caller uses for the server makes no differe
   })
 }
 
+test "an unknown token is unauthorized when the server's name has a port" {
+  with_server(() => {
+    expect clock_at_host("stranger", "fuel.example:8443") == "401 unauthorized"
+  })
+}
+
+// Sends a wrong token that's short enough to guess, as a proxy passes it on from a public address.
+fn guess(number: Int) -> Text {
+  guesser = anonymous().with_header("x-forwarded-for", "8.8.8.8")
+  outcome(guesser.with_header("authorization", "Bearer guess-{number}").get("/clock"))
+}
+
+test "an unknown token is unauthorized however many came before it" {
+  with_server(() => {
+    for number in 0..100 { expect guess(number) == "401 unauthorized" }
+  })
+}
+
+test "the manager can cancel from a page that has another origin and a cookie" {
+  with_server(() => {
+    _ = put_driver("ann", 100, 9)
+    _ = clients.ask("pump-a", "r", "ann", 10)
+    page = client("admin").with_header("origin", "https://office.example")
+    expect outcome(page.with_header("cookie", "proxy=1").post("/holds/1/cancel", "", :text))
+      == "200"
+  })
+}
+
 test "with HOSTS, another dotted name is refused before the token is looked at" {
   with_settings(["HOSTS=fuel.example"], () => {
     for host in ["fuel.example", "localhost", "intranet", "10.1.2.3"] {
