@@ -1,0 +1,61 @@
+// Of a call's headers, the spec lets only its token decide the answer. The server library has
+// checks of its own on those that a proxy or a browser adds.
+import server/scenarios { TestClient, anonymous }
+import ./clients { ask, client, put_driver, settle, with_server }
+
+with scenarios
+
+// One call for each route. After the test's set-up, none of them changes anything.
+const calls: List<(Text, Text, Text)> = [
+  ("GET", "/clock", ""),
+  ("PUT", "/clock", `{"now":0}`),
+  ("PUT", "/drivers/ann", `{"daily_ml":100,"daily_fills":9,"blocked":false}`),
+  ("GET", "/drivers/ann", ""),
+  ("GET", "/drivers/ann/usage", ""),
+  ("GET", "/drivers/ann/holds", ""),
+  ("POST", "/holds", `{"ref":"settled","driver":"ann","ml":10}`),
+  ("GET", "/holds/1", ""),
+  ("POST", "/holds/1/settle", `{"ml":7}`),
+  ("POST", "/holds/2/cancel", ""),
+  ("POST", "/purge", `{"before_day":0}`),
+]
+
+const added_headers: List<(Text, Text)> = [
+  ("host", "fuel.example:8443"),
+  ("x-forwarded-for", "8.8.8.8"),
+  ("origin", "https://office.example"),
+  ("sec-fetch-site", "cross-site"),
+  ("cookie", "proxy=1"),
+]
+
+fn answers_to(caller: TestClient) -> List<(Int, Text)> {
+  calls.map(((method, path, body)) => {
+    reply = caller.call(method, path, body, :text)
+    (reply.status(), copy reply.body)
+  })
+}
+
+test "no mix of a proxy's and a browser's headers changes an answer, for any route or caller" {
+  set_time_limit(120s)
+  with_server(() => {
+    _ = put_driver("ann", 100, 9)
+    for ref in ["settled", "cancelled"] { _ = ask("pump-a", ref, "ann", 10) }
+    _ = (settle("pump-a", 1, 7), clients.cancel("pump-a", 2))
+
+    strangers: List<TestClient> = [
+      anonymous(),
+      anonymous().with_header("authorization", "Bearer short"),
+    ]
+    for plain in ["admin", "pump-a", "ann", "stranger"].map(name => client(name)) + strangers {
+      wanted = answers_to(plain)
+      for mix in 1..(1 << added_headers.size) {
+        var caller = copy plain
+        for at, (name, value) in added_headers {
+          if ((mix >> at) & 1) == 1 { caller = caller.with_header(name, value) }
+        }
+
+        expect answers_to(caller) == wanted
+      }
+    }
+  })
+}
