@@ -24,5 +24,6 @@
 - A driver may have any valid name, even `admin` or `pump-a`. That gives the caller of that name no further rights.
 - Until day 90, every purge is `too_recent`.
 - A purge takes effect at once. Its holds' memory is freed over the following moments, and their bytes leave the disk within a day. If memory was full, new holds get 507 until then. With a limit under 32 MB, it may take a restart.
+- Cookies and Origin make no difference, so a proxy must never add a token to requests.
 - A call is served whatever its Host header names, unless HOSTS is set to the server's names. Then any other name with a dot gets 421 `other_host`, even with a valid token. An IP address or a name with no dot is always served.
 - The server library refuses some calls with statuses and words of its own, in the same form of body. Examples are broken HTTP, a path over 4,096 bytes (414), a slow client (408), overload (503) and a full disk or memory (507). After a 5xx a change may have been saved, so send it again.

@@ -8,6 +8,7 @@ import system
 import server/auth
 import server/config
 import server/http
+import server/origins
 import server/saved_state
 import ./fleet
 import ./privacy
@@ -29,7 +30,14 @@ pub fn main() {
   system.private_file_modes()  // so that this machine's other users can't read what it saves
   port = settings.port("PORT") else 8080
   tokens = config.tokens_from_env("TOKENS")
-  http_config = http.Config { max_body: 4096, ignores_unknown_names: true }
+  http_config = http.Config {
+    max_body: 4096,
+    ignores_unknown_names: true,
+
+    // Every route needs a bearer token, which a browser never adds for another site's page.
+    any_host: http.any_host(),
+    cross_site_writes: origins.allow_cross_site_writes(),
+  }
 
   // Check the settings first, since opening the data may upgrade it, and that can't be undone.
   http_config.validate(host)
