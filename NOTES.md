@@ -16,7 +16,7 @@
 7. Time never goes back, so an expired hold never opens again.
 
 ## Other rules that a user would notice
-- PORT defaults to 8080, and DATA to `data`. Without TOKENS, or with a token listed twice, it doesn't start. A token's form isn't checked, but one under 16 bytes gets a warning in the log.
+- PORT defaults to 8080, and DATA to `data`. Without TOKENS, or with a token listed twice, it doesn't start. A token that isn't of the spec's form is accepted, with a warning in the log if it's under 16 bytes. A public address then gets 429 after 30 short wrong tokens.
 - A known field or query parameter that's sent twice is `malformed`, and so is an empty `day` or `after`.
 - A number in a URL may have leading zeros. Values in a URL are percent-decoded first, and one that can't be is `malformed`.
 - A path with a final or doubled slash fits no route. A GET route also answers HEAD.

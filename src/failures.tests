@@ -1,6 +1,7 @@
 // The spec's table of failures: what's refused, and which check comes first.
 import server/scenarios { anonymous, set_disk_fault }
 import ./clients { client, outcome, put_driver, with_server, with_settings }
+import ./main
 
 with scenarios
 
@@ -148,6 +149,13 @@ fn guess(number: Int) -> Text {
 test "an unknown token is unauthorized however many came before it" {
   with_server(() => {
     for number in 0..100 { expect guess(number) == "401 unauthorized" }
+  })
+}
+
+test "guesses are still limited if TOKENS has one that's shorter than the spec allows" {
+  scenarios.run(main.main, settings: ["TOKENS=admin:token-0123456789,ann:short"], () => {
+    for number in 0..30 { expect guess(number) == "401 unauthorized" }
+    expect guess(30) == "429 too_many"
   })
 }
 

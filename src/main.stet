@@ -15,6 +15,7 @@ import ./privacy
 import ./routes
 import ./state { database }
 import ./sweeper
+import ./values
 import ./wire
 
 // Tests pass smaller limits, but the server only ever passes the spec's.
@@ -25,6 +26,12 @@ claim before fleet.request_hold(_, _, limits) {
 }
 
 const host = "127.0.0.1"
+
+// Whether every token in TOKENS has the spec's form. The library accepts others too.
+fn has_long_tokens() -> Bool {
+  pairs = settings.secret("TOKENS") else return false
+  pairs.expose().split(',').all(pair => pair.cut(':').1 is some(token) and values.is_token(token))
+}
 
 pub fn main() {
   system.private_file_modes()  // so that this machine's other users can't read what it saves
@@ -37,6 +44,9 @@ pub fn main() {
     // Every route needs a bearer token, which a browser never adds for another site's page.
     any_host: http.any_host(),
     cross_site_writes: origins.allow_cross_site_writes(),
+
+    // The spec answers every wrong token with 401. That's safe only if the real ones are long.
+    unlimited_guesses: if has_long_tokens() { http.allow_unlimited_guesses() } else { none },
   }
 
   // Check the settings first, since opening the data may upgrade it, and that can't be undone.

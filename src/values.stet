@@ -12,6 +12,13 @@ pub fn is_name(text: Str) -> Bool {
 expect is_name("Ann-2") and is_name("a".repeat(64))
 expect not is_name(each("", "a".repeat(65), "a b", "a_b", "a/b", "é"))
 
+pub fn is_token(text: Str) -> Bool {
+  text.size >= 16 and text.bytes.all(c => name_characters.has(c))
+}
+
+expect is_token("Token-0123456789")
+expect not is_token(each("", "Token-012345678", `"a-name-in-the-JSON-form"}`))
+
 pub type DailyVolume = Int where 0 <= it <= 10_000_000  // in millilitres
 pub type DailyFills = Int where 0 <= it <= 100
 pub type Volume = Int where 1 <= it <= 2_000_000  // of one hold, in millilitres
