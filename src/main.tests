@@ -329,3 +329,14 @@ test "the sweep goes on until it has taken every batch" {
     expect becomes_true(1s, () => stored_rows("holds").is_empty())
   })
 }
+
+test "Reach: it writes nothing to standard output" {
+  with_server(() => {
+    kill()
+    since = scenarios.checkpoint()
+    start([])
+    expect outcome(set_clock(1)) == "200"
+    scenarios.send_sigterm()
+    expect since.output() == ""
+  })
+}
