@@ -4,7 +4,7 @@
 - **Which address should it listen on?** The spec names only a port, and allows no variable for a host. It listens on 127.0.0.1, since tokens would otherwise cross the network in the clear. Pumps on other machines need a proxy.
 - **Should the first step of the clock be limited?** R1 lets it go anywhere from 0, and never back. One mistyped time then can't be undone, except with a new data folder. It follows R1.
 - **Should a pump's retry be safe after a purge?** R13 frees the ref, so a request that's repeated after its hold is purged makes a new hold, and a settlement that late is lost with `not_found`. It follows R13.
-- **Is the server library's reach acceptable?** It goes a little beyond the spec's. It reads the machine's clock for timeouts and the log, though never for an answer's body. It prints `ready` and the port on standard output, and reads optional variables of its own, such as STET_MEMORY, HOSTS, DATA_THERE and BACKUP_SENT.
+- **Is the server library's reach acceptable?** It goes a little beyond the spec's. It reads the machine's clock for timeouts and the log, though never for an answer's body. It reads optional variables of its own, such as STET_MEMORY, HOSTS, DATA_THERE and BACKUP_SENT.
 
 ## Rules that must always hold
 1. A driver is never granted more fuel or more fills than the day's caps leave, however many pumps ask at once.

@@ -61,6 +61,7 @@ pub fn main() {
         wire.render_error,
         router => {
           routes.add_routes(edit router)
+          router.on_ready(_ => {})  // or else the library prints to standard output
           router.background(sweeper.run)
         },
         store: database.upkeep(),
