@@ -72,6 +72,13 @@ pub fn Tally.over_ml(self, daily_ml: DailyVolume) -> Int {
   max(@settled_ml + @held_ml - daily_ml, 0)
 }
 
+// R5: A usage adds up to the cap, and never shows fuel both available and over.
+pub proof fn usage_balances(used: Tally, daily_ml: DailyVolume) {
+  spec (available_ml, over_ml) = (used.available_ml(daily_ml), used.over_ml(daily_ml))
+  claim used.settled_ml + used.held_ml + available_ml - over_ml == daily_ml
+  claim min(available_ml, over_ml) == 0
+}
+
 pub type Decision = granted(Volume) | refused(Refusal)
 
 // Decides how much of `asked_ml` a driver may take (R7, R8).

@@ -19,6 +19,9 @@ pub fn set_clock(edit state: State, now: Time) {
   claim succeeds
     == (old state.now <= now and (old state.now == 0 or now <= old state.now + 2_678_400))
   claim if succeeds { identical(state, State { ..old state, now }) }
+  claim if fails {
+    if now < old state.now { fails :clock_backward } else { fails :clock_jump }
+  }
 
   if clock.step_refusal(state.now, now) is some(refusal) { fail refusal }
   state.now = now
@@ -32,6 +35,7 @@ pub fn settings_of(state: State, driver: Name) -> Settings {
 pub fn put_driver(edit state: State, name: Name, settings: Settings, limits: Limits = Limits {}) {
   claim succeeds
     == ((old state).drivers.row(name) is not none or (old state).drivers.size() < limits.drivers)
+  claim succeeds or fails :full
   claim if succeeds {
     state.drivers.row(name) == some(settings)
       and state.drivers.differs_only_at((old state).drivers, name)
