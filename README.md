@@ -31,15 +31,16 @@ All that's said of stored data assumes that the library's store and its indexes 
 All but the caps are also checked at run time, at every change. That no pump has a ref twice is checked then too, by the store.
 
 ### Of each call
-These are about the function that a route calls. Reading the request, passing on its values and writing the JSON are only tested, except as said under Settling.
+These are about the function that a route calls. Reading the request, passing on its values and writing the JSON are only tested, except as said under Routes.
 
 - **Grants (P1) and tallies (P2)** are as the spec promises.
 - **Usage.** The settled volume, held volume and fills are R5's sums and count over all of that driver's stored holds of the day, or 0 if it's purged. From those and a cap, `available_ml` and `over_ml` are worked out as R5 says.
 - **Asking for a hold.** A repeat gets the stored hold or `ref_conflict`. Any other request gets R7's first refusal, or else R8's hold, which is stored as it's answered. A repeat or a refusal changes nothing. The server passes the spec's limits, but the counts behind `too_many_open` and `full` are only tested.
-- **Settling (P3) and cancelling.** Each gets exactly the answer of R9 to R11, whatever the caps and limits. The hold in the answer is the one that's stored, and nothing else changes. A retry of either is accepted and writes nothing. The route answers with success only if the store accepted a change in which that hold is settled with that volume. That this then survives a crash is only tested.
+- **Settling (P3) and cancelling.** Each gets exactly the answer of R9 to R11, whatever the caps and limits. The hold in the answer is the one that's stored, and nothing else changes. A retry of either is accepted and writes nothing.
 - **Lists.** A page has only that driver's stored holds of that day above `after`, in rising order, and at most 100. It skips none, and has a `next` exactly when more match.
-- **The clock, drivers and purges.** Each is accepted exactly when the spec says, and has the effect or gets the refusal that it says. A sweep changes no hold that isn't purged. A purge's `removed` is only tested.
-- **Privacy.** A hold is found exactly when it's the caller's own or the caller is the manager. Adding, changing or removing someone else's makes no difference to showing, settling or cancelling any hold, or to a driver's usage. The check for reading a driver admits just the manager and that driver. That the three routes use this check, and that `GET /holds/{id}` passes the real caller, is only tested. Nothing is said of timing, or of what the spec itself gives away: ids show how many holds were made, and a pump that asks learns what a driver has left.
+- **The clock, drivers and purges.** Each is accepted exactly when the spec says, and has the effect or gets the refusal that it says. A sweep changes no hold that isn't purged. That it removes the others is only tested, and so is a purge's `removed`.
+- **Privacy.** A hold that isn't purged is found exactly when it's the caller's own or the caller is the manager. Adding, changing or removing someone else's makes no difference to showing, settling or cancelling any hold, or to a driver's usage. The check for reading a driver admits just the manager and that driver. That the three routes use this check is only tested. Nothing is said of timing, or of what the spec itself gives away: ids show how many holds were made, and a pump that asks learns what a driver has left.
+- **Routes.** Asking, settling and cancelling answer with success only if the store accepted a change after which the pump has that hold, it's settled with that volume, or it's cancelled. That this then survives a crash is only tested. `GET /holds/{id}` looks for the hold as the real caller.
 
 ## What's only tested
 - Calls made at once (P4), in src/races.tests, and kills, power losses and a failing disk (P5), in src/crashes.tests. test/races_and_kills.py tries races and kills on the built program.

@@ -209,6 +209,17 @@ fn request_hold(by: Pump, request: Request, sent: HoldSent) -> Response {
 
   ml = valid(Volume.of(integer(sent.ml)))
   save(request, by, (state, pump) => {
+    // After a success, the pump has a hold with the ref, driver and volume that were sent.
+    claim if succeeds and (old state).is_valid() {
+      any id: Int {
+        state.holds.row(id) is some(stored)
+          and stored.pump == pump
+          and stored.ref == sent.ref
+          and stored.driver == sent.driver
+          and stored.asked_ml == ml
+      }
+    }
+
     asked = HoldRequest { pump, ref: sent.ref, driver: sent.driver, ml }
     match fleet.request_hold(edit state, asked) {
       :created(hold) => http.json_of(201, hold_reply(hold, state.now))
@@ -218,6 +229,8 @@ fn request_hold(by: Pump, request: Request, sent: HoldSent) -> Response {
 }
 
 fn show_hold(caller: SignedIn<Text>, request: Request, id: Later<Text>) -> HoldReply {
+  claim before fleet.hold_for(_, viewer, _) { viewer == caller.id }
+
   hold_id = wire.id_in(id)
   look_up(request, state => hold_reply(fleet.hold_for(state, caller.id, hold_id), state.now))
 }
@@ -241,8 +254,15 @@ fn settle(by: Pump, request: Request, id: Later<Text>, sent: SettlementSent) -> 
 }
 
 fn cancel(by: ManagerOrPump, request: Request, id: Later<Text>) -> Response {
+  claim if succeeds { is_from_store(result) }
+
   hold_id = wire.id_in(id)
   save(request, by, (state, caller) => {
+    // This route cancels the hold that was named.
+    claim if succeeds {
+      state.holds.row(hold_id) is some(stored) and stored.outcome is :cancelled
+    }
+
     hold = fleet.cancel(edit state, caller, hold_id)
     http.json_of(200, hold_reply(hold, state.now))
   })
