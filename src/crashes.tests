@@ -1,5 +1,6 @@
 // P5: What was answered survives, and what was cut off is wholly there or wholly absent. `simulate`
 // runs a test many times, with a kill, a power loss or a bad disk at each write in turn.
+import tasks
 import server/scenarios {
   Reply, becomes_true, kill, power_loss, send_sigterm, set_disk_fault, start, stored_rows,
 }
@@ -53,6 +54,17 @@ test "whatever fails, a request that's retried makes one hold, and skips no id" 
     cut_the_power()
     next = ask("pump-b", "r", "ann", 60)
     expect next.int_at("id") == 2 and next.int_at("granted_ml") == 40
+  })
+}
+
+test "whatever fails, a repeat that races with its request gets no hold that's then lost" {
+  with_server(() => {
+    _ = put_driver("ann", 100, 9)
+    replies = simulate(() => tasks.map_index(2, _ => ask("pump-a", "r", "ann", 60)))
+    cut_the_power()
+    for reply in replies {
+      if reply.end is :status(200 | 201) { expect look("/holds/1").body == reply.body }
+    }
   })
 }
 

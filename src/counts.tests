@@ -1,0 +1,65 @@
+// The counts behind `too_many_open`, `full` and `removed` have no proof, so they're compared with a
+// recount of a list. The limits are small, and the sweep lags, so that purged rows are still there.
+import random
+import ./allowance { Settings }
+import ./fleet { HoldRequest, Limits }
+import ./refusal { Refusal }
+import ./state { State }
+import ./sweeper
+
+const limits = Limits { holds: 9, holds_per_pump: 4, open_per_pump: 2 }
+const pumps: List<Text> = ["pump-", "pump-a", "pump-ab"]  // Each name begins the next.
+const clock_steps: List<Int> = [1, 899, 900, 86_400]
+
+data Made { id: Int, pump: Text, created_at: Int, has_ended: Bool = false }
+
+fn recounted_refusal(kept: [Made], pump: Str, now: Int) -> Refusal? {
+  own = kept.filter(hold => hold.pump == pump)
+  open = own.count(hold => not hold.has_ended and now < hold.created_at + 900)
+  if open >= limits.open_per_pump { return :too_many_open }
+  if own.size >= limits.holds_per_pump or kept.size >= limits.holds { return :full }
+  none
+}
+
+test "the limits on holds and a purge's count agree with a recount" (seed: u64) {
+  set_time_limit(120s)
+  var rng = random.new(seed), state = State {}, kept = List<Made>()
+  fleet.put_driver(edit state, "ann", Settings { daily_ml: 100, daily_fills: 100, blocked: false })
+  for step in 0..100 {
+    match rng.below(20) {
+      0..=11 => {
+        pump = pumps[rng.below(pumps.size)]
+        asked = HoldRequest { pump, ref: "r{step}", driver: "ann", ml: 1 }
+        refusal: Refusal? = {
+          _ = fleet.request_hold(edit state, asked, limits)
+          none
+        } catch refused {
+          refused
+        }
+
+        expect refusal == recounted_refusal(kept, pump, state.now)
+        if refusal is none {
+          kept.push(Made { id: state.last_id, pump, created_at: state.now })
+        }
+      }
+      12..=13 => if not kept.is_empty() {
+        edit hold = kept[rng.below(kept.size)]
+        hold.has_ended = true
+        _ = if hold.id % 2 == 0 {
+          fleet.settle(edit state, hold.pump, hold.id, 1)
+        } else {
+          fleet.cancel(edit state, hold.pump, hold.id)
+        }
+      }
+      14..=16 => state.now += clock_steps[rng.below(clock_steps.size)]
+      17 => {
+        before_day = state.today() + rng.below(2)
+        state.now += 91 * 86_400
+        size_before = kept.size
+        kept.retain(hold => hold.created_at >= before_day * 86_400)
+        expect fleet.purge(edit state, before_day) == size_before - kept.size
+      }
+      else => sweeper.sweep(edit state, 1)
+    }
+  }
+}
