@@ -4,6 +4,7 @@
 - **Which address should it listen on?** The spec names only a port, and allows no variable for a host. It listens on 127.0.0.1, since tokens would otherwise cross the network in the clear. Pumps on other machines need a proxy.
 - **Should the first step of the clock be limited?** R1 lets it go anywhere from 0, and never back. One mistyped time then can't be undone, except with a new data folder. It follows R1.
 - **Should a pump's retry be safe after a purge?** R13 frees the ref, so a request that's repeated after its hold is purged makes a new hold, and a settlement that late is lost with `not_found`. It follows R13.
+- **Should any pump be able to ask for any driver?** By R7 and R8, one pump's token is enough to learn what each driver has left, and to use it up. The alternative is a card number or a PIN in the request. It follows R7 and R8.
 - **Is the server library's reach acceptable?** It goes a little beyond the spec's. It reads the machine's clock for timeouts and the log, though never for an answer's body. It reads optional variables of its own, such as STET_MEMORY, HOSTS, DATA_THERE and BACKUP_SENT.
 
 ## Rules that must always hold
@@ -25,5 +26,5 @@
 - Until day 90, every purge is `too_recent`.
 - A purge takes effect at once. Its holds' memory is freed over the following moments, and their bytes leave the disk within a day. If memory was full, new holds get 507 until then. With a limit under 32 MB, it may take a restart.
 - Cookies and Origin make no difference, so a proxy must never add a token to requests.
-- A call is served whatever its Host header names, unless HOSTS is set to the server's names. Then any other name with a dot gets 421 `other_host`, even with a valid token. An IP address or a name with no dot is always served.
-- The server library refuses some calls with statuses and words of its own, in the same form of body. Examples are broken HTTP, a path over 4,096 bytes (414), a slow client (408), overload (503) and a full disk or memory (507). After a 5xx a change may have been saved, so send it again.
+- A call is served whatever its Host header names, unless HOSTS is set to the server's names. Then any other name with a dot gets 421 `other_host`, even with a valid token. An IP address or a name with no dot is always served. At startup the log warns that any host and origin are accepted, which is safe while every route needs a token.
+- The server library refuses some calls with statuses and words of its own, in the same form of body. Examples are broken HTTP, a path over 4,096 bytes (414), a slow client (408), a `stet-owner` header that names someone else (412), overload (503) and a full disk or memory (507). After a 5xx a change may have been saved, so send it again.
