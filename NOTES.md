@@ -5,6 +5,7 @@
 - **Should the first step of the clock be limited?** R1 lets it go anywhere from 0, and never back. One mistyped time then can't be undone, except with a new data folder. It follows R1.
 - **Should a pump's retry be safe after a purge?** R13 frees the ref, so a request that's repeated after its hold is purged makes a new hold, and a settlement that late is lost with `not_found`. It follows R13.
 - **Should any pump be able to ask for any driver?** By R7 and R8, one pump's token is enough to learn what each driver has left, and to use it up. The alternative is a card number or a PIN in the request. It follows R7 and R8.
+- **Will web pages on other sites call it?** A POST that has a cookie and comes from another site's page gets 401, even with a valid token, unless its body is labelled as JSON. The spec has no such refusal. Lifting it means letting those sites in by CORS, so it's left on.
 - **Is the server library's reach acceptable?** It goes a little beyond the spec's. It reads the machine's clock for timeouts and the log, though never for an answer's body. It reads optional variables of its own, such as STET_MEMORY, HOSTS, DATA_THERE and BACKUP_SENT.
 
 ## Rules that must always hold
@@ -21,10 +22,9 @@
 - A known field or query parameter that's sent twice is `malformed`, and so is an empty `day` or `after`.
 - A number in a URL may have leading zeros. Values in a URL are percent-decoded first, and one that can't be is `malformed`.
 - A path with a final or doubled slash fits no route. A GET route also answers HEAD.
-- The limit on a body applies to every route, even one that ignores its body. Its content type isn't checked.
+- The limit on a body applies to every route, even one that ignores its body. Its content type isn't checked, except for another site's page, as above.
 - A driver may have any valid name, even `admin` or `pump-a`. That gives the caller of that name no further rights.
 - Until day 90, every purge is `too_recent`.
 - A purge takes effect at once. Its holds' memory is freed over the following moments, and their bytes leave the disk within a day. If memory was full, new holds get 507 until then. With a limit under 32 MB, it may take a restart.
-- Cookies and Origin make no difference, so a proxy must never add a token to requests.
-- A call is served whatever its Host header names, unless HOSTS is set to the server's names. Then any other name with a dot gets 421 `other_host`, even with a valid token. An IP address or a name with no dot is always served. At startup the log warns that any host and origin are accepted, which is safe while every route needs a token.
+- A call is served whatever its Host header names, unless HOSTS is set to the server's names. Then any other name with a dot gets 421 `other_host`, even with a valid token. An IP address or a name with no dot is always served. At startup the log warns that any host is accepted, which is safe while every route needs a token and no proxy adds one.
 - The server library refuses some calls with statuses and words of its own, in the same form of body. Examples are broken HTTP, a path over 4,096 bytes (414), a slow client (408), a `stet-owner` header that names someone else (412), overload (503) and a full disk or memory (507). After a 5xx a change may have been saved, so send it again.

@@ -47,7 +47,7 @@ These are about the function that a route calls. Reading the request, passing on
 - Agreement with a plain model over random calls (P6), in src/agreement.tests.
 - That outsiders get the same bytes from the server with and without a secret, in src/privacy.tests.
 - That a purge makes room when memory is full, in test/full_memory.py.
-- The statuses, words and order of refusals over HTTP, in src/failures.tests, and that a proxy's or a browser's headers change no answer, in src/headers.tests.
+- The statuses, words and order of refusals over HTTP, in src/failures.tests, and what a proxy's or a browser's headers do to an answer, in src/headers.tests.
 - The counts behind the limits on holds and `removed`. src/counts.tests compares them with a recount over random calls. src/fleet.tests reaches 100,000 holds of a pump and 1,000,000 in all, without HTTP or a disk. On the built program, test/limits.py reaches 10,000 drivers, and slow/million_holds.py fills and purges a million holds, which takes a few minutes:
 
       PROGRAM=tmp/main PORT=8081 slow/million_holds.py

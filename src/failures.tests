@@ -27,6 +27,12 @@ test "the first check that fails decides" {
   })
 }
 
+test "a 401 says how to sign in, as RFC 9110 requires" {
+  with_server(() => {
+    expect anonymous().get("/clock").header("www-authenticate") == `Bearer realm="api"`
+  })
+}
+
 test "a body is a JSON object of at most 4,096 bytes" {
   with_server(() => {
     for body in ["", "null", "7", `"x"`, "[7,1,false]", `{"daily_ml":7`, "{settings}x"] {
@@ -159,13 +165,14 @@ test "guesses are still limited if TOKENS has one that's shorter than the spec a
   })
 }
 
-test "the manager can cancel from a page that has another origin and a cookie" {
+test "a page that has another origin and a cookie has to label its POST as JSON" {
   with_server(() => {
     _ = put_driver("ann", 100, 9)
     _ = clients.ask("pump-a", "r", "ann", 10)
     page = client("admin").with_header("origin", "https://office.example")
-    expect outcome(page.with_header("cookie", "proxy=1").post("/holds/1/cancel", "", :text))
-      == "200"
+    with_cookie = page.with_header("cookie", "proxy=1")
+    expect outcome(with_cookie.post("/holds/1/cancel", "", :text)) == "401 unauthorized"
+    expect outcome(with_cookie.post("/holds/1/cancel", `{}`, :json)) == "200"
   })
 }
 

@@ -35,7 +35,13 @@ fn answers_to(caller: TestClient) -> List<(Int, Text)> {
   })
 }
 
-test "no mix of a proxy's and a browser's headers changes an answer, for any route or caller" {
+// The one exception (NOTES.md): the library takes such a caller's POST of text for a forged form.
+fn looks_forged(caller: TestClient) -> Bool {
+  names = caller.headers.map(((name, _)) => copy name)
+  names.has("cookie") and (names.has("origin") or names.has("sec-fetch-site"))
+}
+
+test "a proxy's and a browser's headers change no answer, unless the call looks forged" {
   set_time_limit(120s)
   with_server(() => {
     _ = put_driver("ann", 100, 9)
@@ -54,7 +60,13 @@ test "no mix of a proxy's and a browser's headers changes an answer, for any rou
           if ((mix >> at) & 1) == 1 { caller = caller.with_header(name, value) }
         }
 
-        expect answers_to(caller) == wanted
+        for at, answer in answers_to(caller) {
+          if looks_forged(caller) and calls[at].0 == "POST" {
+            expect answer.0 == 401 and answer.1 == `{"error":"unauthorized"}`
+          } else {
+            expect answer == wanted[at]
+          }
+        }
       }
     }
   })

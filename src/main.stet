@@ -8,7 +8,6 @@ import system
 import server/auth
 import server/config
 import server/http
-import server/origins
 import server/saved_state
 import ./fleet
 import ./privacy
@@ -43,7 +42,6 @@ pub fn main() {
 
     // Every route needs a bearer token, which a browser never adds for another site's page.
     any_host: http.any_host(),
-    cross_site_writes: origins.allow_cross_site_writes(),
 
     // The spec answers every wrong token with 401. That's safe only if the real ones are long.
     unlimited_guesses: if has_long_tokens() { http.allow_unlimited_guesses() } else { none },

@@ -15,7 +15,7 @@ import ./values { DailyFills, DailyVolume, Name, Volume }
 import ./wire { integer, valid }
 
 pub fn add_routes(edit router: http.Router<Text>) {
-  // No route is public, which is why main.stet may accept any host and origin.
+  // No route is public, which is why main.stet may accept any host name.
   claim before http.Router.adds(_, route, _) { route.entry is :credential }
 
   // Only a hold's ref marks a repeat (R6).

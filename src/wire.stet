@@ -30,7 +30,8 @@ pub data SpecOrder {}
 
 pub SpecOrder is http.Order<Text> {
   fn answer(self, edit arrived: http.Arrived<Text>, steps: http.OrderSteps<Text>) -> Response {
-    arrived.require_caller()
+    // `require_caller` would give a stranger 403 if the call came from another site's page.
+    if arrived.caller() is none { fail Refusal.unauthorized.as_error() }
     arrived.blank_unreadable()  // A name such as a%2Fb fits its route, and is then malformed.
     route = arrived.require_route()
     arrived.run(steps, route)
