@@ -1,12 +1,7 @@
 # Notes
 
 ## Open questions
-- **Which address should it listen on?** The spec names only a port, and allows no variable for a host. It listens on 127.0.0.1, since tokens would otherwise cross the network in the clear. Pumps on other machines need a proxy.
-- **Should the first step of the clock be limited?** R1 lets it go anywhere from 0, and never back. One mistyped time then can't be undone, except with a new data folder. It follows R1.
-- **Should a pump's retry be safe after a purge?** R13 frees the ref, so a request that's repeated after its hold is purged makes a new hold, and a settlement that late is lost with `not_found`. It follows R13.
-- **Should any pump be able to ask for any driver?** By R7 and R8, one pump's token is enough to learn what each driver has left, and to use it up. The alternative is a card number or a PIN in the request. It follows R7 and R8.
-- **Will web pages on other sites call it?** A POST that has a cookie and comes from another site's page gets 401, even with a valid token, unless its body is labelled as JSON. The spec has no such refusal. Lifting it means letting those sites in by CORS, so it's left on.
-- **Is the server library's reach acceptable?** It goes a little beyond the spec's. It reads the machine's clock for timeouts and the log, though never for an answer's body. It reads optional variables of its own, such as STET_MEMORY, HOSTS, DATA_THERE and BACKUP_SENT.
+None.
 
 ## Rules that must always hold
 1. A driver is never granted more fuel or more fills than the day's caps leave, however many pumps ask at once.
@@ -18,6 +13,12 @@
 7. Time never goes back, so an expired hold never opens again.
 
 ## Other rules that a user would notice
+- It listens on 127.0.0.1 alone, so pumps on other machines need a proxy.
+- The clock's first step has no limit, and can't be undone except with a new data folder.
+- A purge frees its holds' refs. A request that's repeated after that makes a new hold, and a settlement that late gets `not_found`.
+- Any pump may ask for any driver. So one pump's token is enough to learn what each driver has left, and to use it up.
+- Other sites' pages have no access by CORS. A POST that has a cookie and comes from such a page gets 401, even with a valid token, unless its body is labelled as JSON.
+- It reaches only what SPEC.md's Reach lists, which includes the server library's clock and optional variables.
 - PORT defaults to 8080, and DATA to `data`. Without TOKENS, or with a token listed twice, it doesn't start. A token that isn't of the spec's form is accepted, with a warning in the log if it's under 16 bytes. A public address then gets 429 after 30 short wrong tokens.
 - A known field or query parameter that's sent twice is `malformed`, and so is an empty `day` or `after`.
 - A number in a URL may have leading zeros. Values in a URL are percent-decoded first, and one that can't be is `malformed`.
