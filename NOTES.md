@@ -4,19 +4,21 @@
 None.
 
 ## Rules that must always hold
-1. A driver is never granted more fuel or more fills than the day's caps leave, however many pumps ask at once.
+1. A driver is never granted more fuel than the day's, the week's and the month's caps leave, nor more fills than the day's, however many pumps ask at once.
 2. Fuel that was dispensed is recorded in full and counts exactly once, however late or often its settlement arrives.
 3. A pump that repeats a request gets the same hold, and never a second one.
 4. What was answered with success is never lost, and an id is never used twice.
 5. A hold goes only by a purge, and never within 90 days.
 6. Nobody sees or changes a hold or a driver that isn't theirs, apart from the manager.
 7. Time never goes back, so an expired hold never opens again.
+8. A week's or a month's volumes always equal the sum of its days' usage, after any late settlement, cancellation, expiry or purge.
+9. Only the manager sets a budget, and only the manager and that driver read it.
 
 ## Other rules that a user would notice
 - It listens on 127.0.0.1 alone, so pumps on other machines need a proxy.
 - The clock's first step has no limit, and can't be undone except with a new data folder.
 - A purge frees its holds' refs. A request that's repeated after that makes a new hold, and a settlement that late gets `not_found`.
-- Any pump may ask for any driver. So one pump's token is enough to learn what each driver has left, and to use it up.
+- Any pump may ask for any driver. So one pump's token is enough to learn what each driver has left, of a budget too, and to use it up.
 - Other sites' pages have no access by CORS. A POST that has a cookie and comes from such a page gets 401, even with a valid token, unless its body is labelled as JSON.
 - It reaches only what SPEC.md's Reach lists, which includes the server library's clock and optional variables.
 - PORT defaults to 8080, and DATA to `data`. Without TOKENS, or with a token listed twice, it doesn't start. A token that isn't of the spec's form is accepted, with a warning in the log if it's under 16 bytes. A public address then gets 429 after 30 short wrong tokens.
