@@ -55,6 +55,27 @@ fn refuse(status: Int, word: Str) -> Answer {
 
 fn is_pump(caller: Str) -> Bool { caller.starts_with("pump-") }
 
+// Returns the week's first and last days.
+pub fn week_of(day: Int) -> (Int, Int) {
+  if day <= 3 { return (0, 3) }
+  monday = 4 + (day - 4) / 7 * 7
+  (monday, monday + 6)
+}
+
+// Returns the month's first and last days.
+pub fn month_of(day: Int) -> (Int, Int) {
+  var first_day = 0, year = 1970
+  loop {
+    is_leap = year % 4 == 0 and (year % 100 != 0 or year % 400 == 0)
+    for length in [31, if is_leap { 29 } else { 28 }, 31, 30, 31, 30, 31, 31, 30, 31, 30, 31] {
+      if day < first_day + length { return (first_day, first_day + length - 1) }
+      first_day += length
+    }
+
+    year += 1
+  }
+}
+
 pub fn Model.today(self) -> Int { @now / 86_400 }
 
 pub fn Model.set_clock(edit self, now: Int) -> Answer {
