@@ -32,6 +32,13 @@ pub fn put_driver(name: Str, daily_ml: Int, daily_fills: Int, blocked: Bool = fa
   client("admin").put("/drivers/{name}", body.put("blocked", blocked).finish())
 }
 
+data Caps { weekly_ml: Int?, monthly_ml: Int? }
+Caps is json.Json { writes_null = true }
+
+pub fn put_budget(name: Str, weekly_ml: Int?, monthly_ml: Int?) -> Reply {
+  client("admin").put("/drivers/{name}/budget", json.encode(Caps { weekly_ml, monthly_ml }))
+}
+
 pub fn set_clock(now: Int) -> Reply {
   client("admin").put("/clock", json.object().put("now", now).finish())
 }

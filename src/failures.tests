@@ -129,6 +129,44 @@ test "`after` is read as an id, and only by the list" {
   })
 }
 
+const budget: Str = `{"weekly_ml": 7 ,"monthly_ml": null }`
+
+test "setting a budget checks the caller, the body, the name, and then that the driver exists" {
+  with_server(() => {
+    (admin, path) = (client("admin"), "/drivers/ann/budget")
+    too_long = budget.pad_end(4097)
+    expect outcome(anonymous().put(path, too_long)) == "401 unauthorized"
+    expect outcome(client("ann").post(path, too_long)) == "405 method_not_allowed"
+    for name in ["ann", "bo", "pump-a"] {
+      expect outcome(client(name).put(path, too_long)) == "403 forbidden"
+    }
+
+    expect outcome(admin.put(path, too_long)) == "413 too_large"
+    for body in ["", "null", "[7,7]"] { expect outcome(admin.put(path, body)) == "400 malformed" }
+    for body in [`{}`, `{"weekly_ml":null}`, `{"weekly_ml":"x"}`, `{"monthly_ml":-1}`] {
+      expect outcome(admin.put("/drivers/a_b/budget", body)) == "400 missing_field"
+    }
+
+    expect outcome(admin.put("/drivers/a_b/budget", budget)) == "400 malformed"
+    expect outcome(admin.put(path, budget.pad_end(4096))) == "404 not_found"
+  })
+}
+
+test "a budget's cap is null, or an integer from 0 to 1,000,000,000" {
+  with_server(() => {
+    (admin, path) = (client("admin"), "/drivers/ann/budget")
+    bad = ["7.0", "7e0", `"7"`, `"null"`, "true", "[7]", `{}`, "-1", "07", "+7", "1000000001"]
+    for written in bad {
+      expect outcome(admin.put(path, budget.replace("7", written))) == "400 malformed"
+      expect outcome(admin.put(path, budget.replace("null", written))) == "400 malformed"
+    }
+
+    _ = put_driver("ann", 1, 1)
+    expect outcome(admin.put(path, budget.replace("}", `,"weekly_ml":7}`))) == "400 malformed"
+    expect outcome(admin.put(path, budget.replace("}", `,"x":1.5}`))) == "200"
+  })
+}
+
 fn clock_at_host(caller: Str, host: Str) -> Text {
   outcome(client(caller).with_header("host", host).get("/clock"))
 }

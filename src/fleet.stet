@@ -1,5 +1,6 @@
 // What each call does to the stored data. Nothing here knows about HTTP.
 import ./allowance { Settings }
+import ./budgets { Budget }
 import ./clock { Day, Time }
 import ./holds { Hold, Settlement }
 import ./refusal { Refusal }
@@ -44,6 +45,19 @@ pub fn put_driver(edit state: State, name: Name, settings: Settings, limits: Lim
 
   if not state.drivers.has(name) and state.drivers.size() >= limits.drivers { fail Refusal.full }
   state.drivers.put(name, settings)
+}
+
+// Replaces the driver's budget (R16).
+pub fn put_budget(edit state: State, driver: Name, budget: Budget) {
+  claim if state.drivers.row(driver) is none { fails :not_found } else { succeeds }
+  claim if succeeds {
+    state.budgets.row(driver) == some(budget)
+      and state.budgets.differs_only_at((old state).budgets, driver)
+      and identical(state, State { ..old state, budgets: state.budgets })
+  }
+
+  _ = settings_of(state, driver)
+  state.budgets.put(driver, budget)
 }
 
 const page_size = 100

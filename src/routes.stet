@@ -5,6 +5,7 @@ import server/rules
 import server/saved_state
 import server/verbs { Verbs }
 import ./allowance { Settings }
+import ./budgets { Budget }
 import ./callers { Manager, ManagerOrPump, ManagerOrThatDriver, Pump, Writer }
 import ./clock { Day, Time }
 import ./fleet { HoldRequest }
@@ -27,6 +28,7 @@ pub fn add_routes(edit router: http.Router<Text>) {
   router.read("GET /drivers/:name", show_driver)
   router.read("GET /drivers/:name/usage", show_usage)
   router.read("GET /drivers/:name/holds", list_holds)
+  router.write("PUT /drivers/:name/budget", put_budget)
   router.write("POST /holds", request_hold)
   router.read("GET /holds/:id", show_hold)
   router.write("POST /holds/:id/settle", settle)
@@ -162,6 +164,21 @@ fn list_holds(
   look_up(request, state => {
     page = fleet.list_holds(state, driver, wanted_day else state.today(), after)
     PageReply { holds: page.holds.map(hold => hold_reply(hold, state.now)), next: page.next }
+  })
+}
+
+// Each may be null but has to be sent, and an optional field would let it be left out.
+data BudgetSent is Json { weekly_ml: json.RawJson, monthly_ml: json.RawJson }
+
+data BudgetReply { driver: Text, weekly_ml: Int?, monthly_ml: Int? }
+BudgetReply is Json { writes_null = true }
+
+fn put_budget(by: Manager, request: Request, name: Later<Text>, sent: BudgetSent) -> Response {
+  driver = wire.name_in(name)
+  (weekly_ml, monthly_ml) = (wire.cap(sent.weekly_ml), wire.cap(sent.monthly_ml))
+  save(request, by, (state, _) => {
+    fleet.put_budget(edit state, driver, Budget { weekly_ml, monthly_ml })
+    http.json_of(200, BudgetReply { driver, weekly_ml, monthly_ml })
   })
 }
 

@@ -4,6 +4,7 @@ part usage
 import server/saved_state { Tx }
 import server/store
 import ./allowance { Settings, Tally }
+import ./budgets { Budget }
 import ./clock { Day, Time }
 import ./holds { Hold }
 import ./values { HoldId }
@@ -11,6 +12,7 @@ import ./values { HoldId }
 pub type State {
   pub now: Time = 0,
   pub drivers: store.Table<Text, Settings> = store.Table(),                        // by name
+  pub budgets: store.Table<Text, Budget> = store.Table(),                          // by driver
   pub holds: store.Table<Int, Hold, store.InMemory, HoldIndexes> = store.Table(),  // by id
   pub last_id: HoldId = 0,
 
@@ -25,6 +27,8 @@ pub State is store.Tables
 pub fn State.today(self) -> Day { clock.day_of(@now) }
 
 pub fn State.is_purged(self, day: Day) -> Bool { day < @first_kept_day }
+
+pub fn State.budget_of(self, driver: Str) -> Budget { @budgets.get(driver) else Budget {} }
 
 // What claims may take for granted of the stored data. It holds at the start, and `rules`
 // shows that every change keeps it.
@@ -82,7 +86,7 @@ HoldIndexes is store.Indexes<Int, Hold> {
 pub State is saved_state.Stored {
   // This runs after every change. If a rule is broken, nothing is saved.
   fn rules(before: State, after: State, edit tx: Tx) {
-    State { now, drivers, holds, last_id, first_kept_day } = after
+    State { now, drivers, budgets, holds, last_id, first_kept_day } = after
 
     kept_time = tx.keeps_rule("time never goes back", before.now <= now)
     proved require kept_time
@@ -165,6 +169,10 @@ pub State is saved_state.Stored {
     kept_manager =
       tx.keeps_rule("only the manager sets the time or a driver, or purges", only_manager)
     proved require kept_manager
+
+    budgets_by_manager = by_manager or budgets.all_changes(before.budgets, (_, _, _) => false)
+    kept_budgets = tx.keeps_rule("only the manager sets a budget", budgets_by_manager)
+    proved require kept_budgets
 
     only_its_pump = holds.all_changes(before.holds, (_, _, new_hold) => {
       hold = new_hold else return true

@@ -179,6 +179,12 @@ test "only the manager sets the time or a driver, or purges" {
   }
 }
 
+test "only the manager sets a budget" {
+  expect allows("admin", state => state.budgets.put("ann", Budget { weekly_ml: 5 }))
+  expect broken_by(each("pump-a", "ann", ""), state => state.budgets.put("ann", Budget {}))
+    == "only the manager sets a budget"
+}
+
 test "a hold is its pump's, though the manager may cancel it" {
   rule = "a hold is its pump's, though the manager may cancel it"
   for caller in ["admin", "pump-b", "ann", ""] {

@@ -19,7 +19,8 @@ pub fn is_token(text: Str) -> Bool {
 expect is_token("Token-0123456789")
 expect not is_token(each("", "Token-012345678", `"a-name-in-the-JSON-form"}`))
 
-pub type DailyVolume = Int where 0 <= it <= 10_000_000  // in millilitres
+pub type DailyVolume = Int where 0 <= it <= 10_000_000      // in millilitres
+pub type BudgetVolume = Int where 0 <= it <= 1_000_000_000  // in millilitres
 pub type DailyFills = Int where 0 <= it <= 100
 pub type Volume = Int where 1 <= it <= 2_000_000  // of one hold, in millilitres
 pub type HoldId = Int where 0 <= it < 1 << 53

@@ -4,7 +4,7 @@ import json
 import server/http { Later, Request, Response }
 import ./clock { Day }
 import ./refusal { Refusal }
-import ./values { HoldId, Name }
+import ./values { BudgetVolume, HoldId, Name }
 
 // Unwraps what a type's `of` returned, as in `valid(Name.of(text))`.
 pub fn valid<T: Owned>(take value: T?) -> T { value else fail Refusal.malformed.as_error() }
@@ -12,6 +12,12 @@ pub fn valid<T: Owned>(take value: T?) -> T { value else fail Refusal.malformed.
 // A body declares its integers as json.Number, and reads them here, because an Int field would
 // also accept 1.0.
 pub fn integer(number: json.Number) -> Int { valid(number.source.to_int()) }
+
+// Reads one of a budget's caps, which is an integer or null.
+pub fn cap(sent: json.RawJson) -> BudgetVolume? {
+  if sent.text() == "null" { return none }
+  some(valid(BudgetVolume.of(valid(sent.text().to_int()))))
+}
 
 // Reads a name from the path. It's a Later, since a body's missing field is reported first.
 pub fn name_in(segment: Later<Text>) -> Name { valid(Name.of(segment.read())) }
