@@ -1,6 +1,9 @@
 // The rules about budgets (R15 to R18), tried through the routes.
-import server/scenarios
-import ./clients { client, outcome, put_budget, put_driver, with_server }
+import server/scenarios { Reply }
+import ./clients {
+  advance_to_day, ask, cancel, client, outcome, purge, put_budget, put_driver, set_clock, settle,
+  with_server,
+}
 
 with scenarios
 
@@ -13,5 +16,82 @@ test "R16: the manager sets a driver's budget, and either cap may be null or the
     expect put_budget("ann", none, 5).body == `{"driver":"ann","weekly_ml":null,"monthly_ml":5}`
     expect put_budget("ann", 5, none).body == `{"driver":"ann","weekly_ml":5,"monthly_ml":null}`
     expect client("ann").get("/drivers/ann").body == settings.body
+  })
+}
+
+fn budget_on(day: Int) -> Reply { client("ann").get("/drivers/ann/budget?day={day}") }
+
+// Returns the settled and held volumes of the "week" or the "month" that the day is in.
+fn volumes(period: Str, day: Int) -> (Int, Int) {
+  reply = budget_on(day)
+  (reply.int_at("{period}.settled_ml"), reply.int_at("{period}.held_ml"))
+}
+
+test "R16, R17: there are sums with no cap, and a new cap counts the fuel that's been taken" {
+  with_server(() => {
+    _ = put_driver("ann", 100, 9)
+    _ = ask("pump-a", "a1", "ann", 60)
+    _ = settle("pump-a", 1, 55)
+    advance_to_day(4)
+    hold = ask("pump-a", "a2", "ann", 30)
+    expect client("admin").get("/drivers/ann/budget").body
+      == `{"driver":"ann","day":4,"available_ml":70,`
+        + `"week":{"first_day":4,"last_day":10,"cap_ml":null,"settled_ml":0,"held_ml":30,`
+        + `"available_ml":null,"over_ml":0},`
+        + `"month":{"first_day":0,"last_day":30,"cap_ml":null,"settled_ml":55,"held_ml":30,`
+        + `"available_ml":null,"over_ml":0}}`
+
+    // Neither new settings nor blocking touch the budget, and the budget touches no hold or usage.
+    _ = put_budget("ann", 40, 80)
+    _ = put_driver("ann", 100, 0, blocked: true)
+    expect budget_on(4).body
+      == `{"driver":"ann","day":4,"available_ml":0,`
+        + `"week":{"first_day":4,"last_day":10,"cap_ml":40,"settled_ml":0,"held_ml":30,`
+        + `"available_ml":10,"over_ml":0},`
+        + `"month":{"first_day":0,"last_day":30,"cap_ml":80,"settled_ml":55,"held_ml":30,`
+        + `"available_ml":0,"over_ml":5}}`
+    expect client("ann").get("/holds/2").body == hold.body
+    expect client("ann").get("/drivers/ann/usage").int_at("available_ml") == 70
+
+    _ = put_budget("ann", 40, none)
+    expect budget_on(4).int_at("available_ml") == 10
+  })
+}
+
+test "R15: a period follows an expiry, a late settlement, a cancellation and a purge" {
+  with_server(() => {
+    _ = put_driver("ann", 100, 9)
+    advance_to_day(30)  // This is Saturday 31 January.
+    _ = set_clock(31 * 86_400 - 1)
+    for ml in [1, 2, 4] { _ = ask("pump-a", "a{ml}", "ann", ml) }
+    advance_to_day(31)
+    _ = ask("pump-a", "a8", "ann", 8)
+    expect [volumes("week", 25), volumes("month", 0), volumes("month", 58)]
+      == [(0, 15), (0, 7), (0, 8)]
+
+    _ = (cancel("pump-a", 1), settle("pump-a", 2, 20))
+    expect [volumes("week", 31), volumes("month", 30)] == [(20, 12), (20, 4)]
+    _ = set_clock(31 * 86_400 + 899)
+    expect [volumes("week", 31), volumes("month", 30)] == [(20, 8), (20, 0)]
+
+    advance_to_day(121)
+    _ = (settle("pump-a", 3, 40), settle("pump-a", 4, 80))
+    expect [volumes("week", 31), volumes("month", 30), volumes("month", 121)]
+      == [(140, 0), (60, 0), (0, 0)]
+
+    _ = purge(31)
+    expect [volumes("week", 25), volumes("month", 30), volumes("month", 31)]
+      == [(80, 0), (0, 0), (80, 0)]
+  })
+}
+
+test "R17: the last week and month end after the last day" {
+  with_server(() => {
+    _ = put_driver("ann", 100, 9)
+    _ = set_clock(4_102_444_800)
+    _ = ask("pump-a", "a1", "ann", 7)
+    reply = budget_on(47_482)
+    expect (reply.int_at("week.last_day"), reply.int_at("month.last_day")) == (47_484, 47_512)
+    expect [volumes("week", 47_478), volumes("month", 47_482)] == [(0, 7), (0, 7)]
   })
 }

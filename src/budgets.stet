@@ -1,5 +1,38 @@
-// A driver's caps on a week's and a month's fuel.
+// A driver's caps on a week's and a month's fuel, and what they leave.
+import ./periods { Period }
 import ./values { BudgetVolume }
 
 // None means no cap.
 pub data Budget { weekly_ml: BudgetVolume? = none, monthly_ml: BudgetVolume? = none }
+
+// What one driver has taken in a period (R15).
+pub data Volumes { settled_ml: Size = 0, held_ml: Size = 0 }
+
+// A period's volumes, set against its cap.
+pub data Balance { period: Period, cap_ml: BudgetVolume?, used: Volumes }
+
+pub fn Balance.available_ml(self) -> Int? {
+  cap_ml = try @cap_ml
+  max(cap_ml - @used.settled_ml - @used.held_ml, 0)
+}
+
+pub fn Balance.over_ml(self) -> Int {
+  cap_ml = @cap_ml else return 0
+  max(@used.settled_ml + @used.held_ml - cap_ml, 0)
+}
+
+// R17: A balance adds up to its cap, and never shows fuel both available and over.
+pub proof fn balance_adds_up(balance: Balance) {
+  spec (taken_ml, over_ml) = (balance.used.settled_ml + balance.used.held_ml, balance.over_ml())
+  claim match (balance.cap_ml, balance.available_ml()) {
+    (some(cap_ml), some(available_ml)) =>
+      taken_ml + available_ml - over_ml == cap_ml and min(available_ml, over_ml) == 0
+    (none, none) => over_ml == 0
+    else => false
+  }
+}
+
+// Returns the least of `ml` and what the week and the month have available, if they have caps.
+pub fn least(ml: Int, week_ml: Int?, month_ml: Int?) -> Int {
+  min(ml, min(week_ml else ml, month_ml else ml))
+}

@@ -99,9 +99,9 @@ test "an id is decimal digits, up to 2^53 - 1" {
   })
 }
 
-test "usage and lists check the caller, then the query, and then that the driver exists" {
+test "usage, lists and budgets check the caller, the query, and then that the driver exists" {
   with_server(() => {
-    path = "/drivers/ann/{each("usage", "holds")}"
+    path = "/drivers/ann/{each("usage", "holds", "budget")}"
     ann = client("ann")
     for name in ["bo", "pump-a"] {
       expect outcome(client(name).get("{path}?day=x")) == "403 forbidden"

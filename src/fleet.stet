@@ -1,12 +1,13 @@
 // What each call does to the stored data. Nothing here knows about HTTP.
 import ./allowance { Settings }
-import ./budgets { Budget }
+import ./budgets { Balance, Budget }
 import ./clock { Day, Time }
 import ./holds { Hold, Settlement }
+import ./periods { Period }
 import ./refusal { Refusal }
 import ./roles
 import ./state { State }
-import ./values { HoldId, Name, Volume }
+import ./values { BudgetVolume, HoldId, Name, Volume }
 
 // The most that the service keeps. Tests pass smaller ones.
 pub data Limits {
@@ -28,7 +29,7 @@ pub fn set_clock(edit state: State, now: Time) {
   state.now = now
 }
 
-pub fn settings_of(state: State, driver: Name) -> Settings {
+pub fn settings_of(state: State, driver: Str) -> Settings {
   state.drivers.get(driver) else fail Refusal.not_found
 }
 
@@ -58,6 +59,24 @@ pub fn put_budget(edit state: State, driver: Name, budget: Budget) {
 
   _ = settings_of(state, driver)
   state.budgets.put(driver, budget)
+}
+
+pub data Standing { driver: Text, day: Day, available_ml: Int, week: Balance, month: Balance }
+
+// Where a driver stands in the week and the month that `day` is in (R17).
+pub fn standing(state: State, driver: Str, day: Day) -> Standing {
+  daily_ml = settings_of(state, driver).daily_ml
+  budget = state.budget_of(driver)
+  week = balance(state, driver, periods.week_of(day), budget.weekly_ml)
+  month = balance(state, driver, periods.month_of(day), budget.monthly_ml)
+  that_day = balance(state, driver, Period { first_day: day, last_day: day }, daily_ml)
+  day_ml = that_day.available_ml() else panic("a day always has a cap")
+  available_ml = budgets.least(day_ml, week.available_ml(), month.available_ml())
+  Standing { driver, day, available_ml, week, month }
+}
+
+fn balance(state: State, driver: Str, period: Period, cap_ml: BudgetVolume?) -> Balance {
+  Balance { period, cap_ml, used: state.volumes(driver, period) }
 }
 
 const page_size = 100

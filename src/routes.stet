@@ -5,10 +5,10 @@ import server/rules
 import server/saved_state
 import server/verbs { Verbs }
 import ./allowance { Settings }
-import ./budgets { Budget }
+import ./budgets { Balance, Budget }
 import ./callers { Manager, ManagerOrPump, ManagerOrThatDriver, Pump, Writer }
 import ./clock { Day, Time }
-import ./fleet { HoldRequest }
+import ./fleet { HoldRequest, Standing }
 import ./holds { Hold, HoldState }
 import ./refusal { Refusal }
 import ./state { State, database }
@@ -29,6 +29,7 @@ pub fn add_routes(edit router: http.Router<Text>) {
   router.read("GET /drivers/:name/usage", show_usage)
   router.read("GET /drivers/:name/holds", list_holds)
   router.write("PUT /drivers/:name/budget", put_budget)
+  router.read("GET /drivers/:name/budget", show_budget)
   router.write("POST /holds", request_hold)
   router.read("GET /holds/:id", show_hold)
   router.write("POST /holds/:id/settle", settle)
@@ -179,6 +180,56 @@ fn put_budget(by: Manager, request: Request, name: Later<Text>, sent: BudgetSent
   save(request, by, (state, _) => {
     fleet.put_budget(edit state, driver, Budget { weekly_ml, monthly_ml })
     http.json_of(200, BudgetReply { driver, weekly_ml, monthly_ml })
+  })
+}
+
+data PeriodReply {
+  first_day: Int,
+  last_day: Int,
+  cap_ml: Int?,
+  settled_ml: Int,
+  held_ml: Int,
+  available_ml: Int?,
+  over_ml: Int,
+}
+
+PeriodReply is Json { writes_null = true }
+
+fn period_reply(balance: Balance) -> PeriodReply {
+  PeriodReply {
+    first_day: balance.period.first_day,
+    last_day: balance.period.last_day,
+    cap_ml: balance.cap_ml,
+    settled_ml: balance.used.settled_ml,
+    held_ml: balance.used.held_ml,
+    available_ml: balance.available_ml(),
+    over_ml: balance.over_ml(),
+  }
+}
+
+data StandingReply is Json {
+  driver: Text,
+  day: Int,
+  available_ml: Int,
+  week: PeriodReply,
+  month: PeriodReply,
+}
+
+fn standing_reply(standing: Standing) -> StandingReply {
+  Standing { driver, day, available_ml, week, month } = standing
+  StandingReply { driver, day, available_ml, week: period_reply(week), month: period_reply(month) }
+}
+
+fn show_budget(
+  _: ManagerOrThatDriver,
+  request: Request,
+  name: Later<Text>,
+  wanted: DayWanted,
+) -> StandingReply {
+  driver = wire.name_in(name)
+  wanted_day = wanted.read()
+  look_up(request, state => {
+    standing_reply(fleet.standing(state, driver, wanted_day else state.today()))
   })
 }
 

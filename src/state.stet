@@ -1,12 +1,13 @@
 // The stored data. It's kept in memory, and each change is synced to disk before it's answered.
-part usage
+part usage, totals
 
 import server/saved_state { Tx }
 import server/store
 import ./allowance { Settings, Tally }
-import ./budgets { Budget }
+import ./budgets { Budget, Volumes }
 import ./clock { Day, Time }
 import ./holds { Hold }
+import ./periods { Period }
 import ./values { HoldId }
 
 pub type State {
@@ -47,7 +48,7 @@ pub data HoldIndexes {
   ref: store.Index<(Text, Text)>,  // (pump, ref)
   day: store.Index<Int>,
   pump_day: store.Index<(Text, Int)>,
-  driver_day: store.Index<(Text, Int)>,
+  driver_day: store.Index<(Text, Int)>,  // It also adds up the settled volumes.
 
   // (pump, expires_at), for the holds that are open or expired.
   pending: store.Index<(Text, Int)>,
@@ -77,7 +78,7 @@ HoldIndexes is store.Indexes<Int, Hold> {
     @ref.add_unique((hold.pump, hold.ref))
     @day.add(hold.day())
     @pump_day.add((hold.pump, hold.day()))
-    @driver_day.add((hold.driver, hold.day()))
+    @driver_day.add_amount((hold.driver, hold.day()), hold.settlement()?.ml else 0)
     if hold.outcome is :pending { @pending.add((hold.pump, hold.expires_at())) }
     if counts_until(hold) is some(key) { @counted.add((hold.driver, key)) }
   }
