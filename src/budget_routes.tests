@@ -95,3 +95,49 @@ test "R17: the last week and month end after the last day" {
     expect [volumes("week", 47_478), volumes("month", 47_482)] == [(0, 7), (0, 7)]
   })
 }
+
+test "R7: a budget's refusals follow the day's and precede the pump's, and a repeat comes first" {
+  with_server(() => {
+    _ = put_driver("ann", 100, 100)
+    for n in 1..=32 { _ = ask("pump-a", "a{n}", "ann", 1) }
+
+    _ = (put_driver("ann", 32, 100), put_budget("ann", 32, 32))
+    expect outcome(ask("pump-a", "new", "ann", 5)) == "409 daily_volume"
+    _ = put_driver("ann", 100, 100)
+    expect outcome(ask("pump-a", "new", "ann", 5)) == "409 weekly_volume"
+    expect outcome(ask("pump-a", "a1", "ann", 1)) == "200"
+    _ = put_budget("ann", 33, 0)
+    expect outcome(ask("pump-a", "new", "ann", 5)) == "409 monthly_volume"
+    _ = put_budget("ann", 33, 33)
+    expect outcome(ask("pump-a", "new", "ann", 5)) == "409 too_many_open"
+    _ = set_clock(900)
+    expect ask("pump-a", "new", "ann", 6).int_at("id") == 33
+  })
+}
+
+test "R8, R9: a grant is the least that any cap leaves, and a settlement may pass them all" {
+  with_server(() => {
+    (daily_ml, weekly_ml, monthly_ml, asked_ml) =
+      each((9, 9, 9, 5), (5, 9, 9, 9), (9, 5, 6, 9), (9, 6, 5, 9))
+    _ = (put_driver("ann", daily_ml, 9), put_budget("ann", weekly_ml, monthly_ml))
+    expect ask("pump-a", "a1", "ann", asked_ml).int_at("granted_ml") == 5
+    expect settle("pump-a", 1, 100).int_at("settled_ml") == 100
+    expect budget_on(0).int_at("week.over_ml") == 100 - weekly_ml
+  })
+}
+
+test "R15: a new week or month starts afresh, with nothing carried over either way" {
+  with_server(() => {
+    _ = (put_driver("ann", 100, 9), put_budget("ann", 40, 50))
+    advance_to_day(24)  // This is a Sunday.
+    expect ask("pump-a", "a1", "ann", 100).int_at("granted_ml") == 40
+    _ = settle("pump-a", 1, 45)
+    advance_to_day(25)
+    expect ask("pump-a", "a2", "ann", 100).int_at("granted_ml") == 5
+    _ = settle("pump-a", 2, 5)
+    advance_to_day(30)
+    expect outcome(ask("pump-a", "a3", "ann", 100)) == "409 monthly_volume"
+    advance_to_day(31)
+    expect ask("pump-a", "a3", "ann", 100).int_at("granted_ml") == 35
+  })
+}

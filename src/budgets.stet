@@ -1,6 +1,7 @@
 // A driver's caps on a week's and a month's fuel, and what they leave.
+import ./allowance { Decision }
 import ./periods { Period }
-import ./values { BudgetVolume }
+import ./values { BudgetVolume, Volume }
 
 // None means no cap.
 pub data Budget { weekly_ml: BudgetVolume? = none, monthly_ml: BudgetVolume? = none }
@@ -11,7 +12,7 @@ pub data Volumes { settled_ml: Size = 0, held_ml: Size = 0 }
 // A period's volumes, set against its cap.
 pub data Balance { period: Period, cap_ml: BudgetVolume?, used: Volumes }
 
-pub fn Balance.available_ml(self) -> Int? {
+pub fn Balance.available_ml(self) -> Size? {
   cap_ml = try @cap_ml
   max(cap_ml - @used.settled_ml - @used.held_ml, 0)
 }
@@ -35,4 +36,11 @@ pub proof fn balance_adds_up(balance: Balance) {
 // Returns the least of `ml` and what the week and the month have available, if they have caps.
 pub fn least(ml: Int, week_ml: Int?, month_ml: Int?) -> Int {
   min(ml, min(week_ml else ml, month_ml else ml))
+}
+
+// Cuts what the day's caps grant to what the week and the month have available (R7, R8).
+pub fn grant(day_ml: Volume, week_ml: Size?, month_ml: Size?) -> Decision {
+  if week_ml == 0 { return :refused(:weekly_volume) }
+  if month_ml == 0 { return :refused(:monthly_volume) }
+  :granted(least(day_ml, week_ml, month_ml))
 }

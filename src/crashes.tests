@@ -5,7 +5,8 @@ import server/scenarios {
   Reply, becomes_true, kill, power_loss, send_sigterm, set_disk_fault, start, stored_rows,
 }
 import ./clients {
-  advance_to_day, ask, cancel, client, outcome, purge, put_driver, set_clock, settle, with_server,
+  advance_to_day, ask, cancel, client, outcome, purge, put_budget, put_driver, set_clock, settle,
+  with_server,
 }
 
 with scenarios
@@ -26,9 +27,13 @@ test "every kind of change outlasts a stop, a kill and a power loss" {
     _ = settle("pump-a", 3, 7)
     _ = cancel("pump-a", 4)
     _ = put_driver("ann", 90, 8)
+    _ = put_budget("ann", 70, 80)
     _ = purge(1)
 
-    paths = ["/clock", "/drivers/ann", "/drivers/ann/usage", "/drivers/ann/holds", "/holds/1"]
+    paths = [
+      "/clock", "/drivers/ann", "/drivers/ann/usage", "/drivers/ann/holds", "/drivers/ann/budget",
+      "/holds/1",
+    ]
     before = paths.map(path => look(path).body)
     match each(0..3) {
       0 => send_sigterm()
@@ -81,6 +86,20 @@ test "whatever fails, a settlement that's retried counts once" {
     usage = look("/drivers/ann/usage")
     expect (usage.int_at("settled_ml"), usage.int_at("held_ml"), usage.int_at("fills"))
       == (55, 0, 1)
+  })
+}
+
+test "whatever fails, a budget is wholly set or not at all, and counts a settlement once" {
+  with_server(() => {
+    _ = (put_driver("ann", 100, 9), put_budget("ann", 80, 90))
+    _ = ask("pump-a", "r", "ann", 60)
+    (set, _) = simulate(() => (put_budget("ann", 70, 65), settle("pump-a", 1, 55)))
+    expect settle("pump-a", 1, 55).status() == 200
+
+    cut_the_power()
+    budget = look("/drivers/ann/budget")
+    left = (budget.int_at("week.available_ml"), budget.int_at("month.available_ml"))
+    expect left == (15, 10) or (left == (25, 35) and set.end is not :status(200))
   })
 }
 

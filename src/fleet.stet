@@ -1,5 +1,5 @@
 // What each call does to the stored data. Nothing here knows about HTTP.
-import ./allowance { Settings }
+import ./allowance { Decision, Settings }
 import ./budgets { Balance, Budget }
 import ./clock { Day, Time }
 import ./holds { Hold, Settlement }
@@ -200,11 +200,8 @@ pub fn request_hold(edit state: State, asked: HoldRequest, limits: Limits = Limi
   }
 
   settings = settings_of(state, driver)
-  granted_ml = match allowance.grant(settings, state.usage(driver, state.today()), ml) {
-    :granted(volume) => volume
-    :refused(refusal) => fail refusal
-  }
-
+  day_ml = granted(allowance.grant(settings, state.usage(driver, state.today()), ml))
+  granted_ml = granted(grant_of_budget(state, driver, day_ml))
   if lack_of_room(state, pump, limits) is some(refusal) { fail refusal }
   state.last_id += 1
   hold = Hold {
@@ -220,6 +217,25 @@ pub fn request_hold(edit state: State, asked: HoldRequest, limits: Limits = Limi
   state.holds.insert(hold.id, hold)
   if same_ref is some((purged_id, _)) { state.holds.remove(purged_id) }  // to keep refs unique
   :created(hold)
+}
+
+fn granted(decision: Decision) -> Volume {
+  match decision {
+    :granted(volume) => volume
+    :refused(refusal) => fail refusal
+  }
+}
+
+fn grant_of_budget(state: State, driver: Str, day_ml: Volume) -> Decision {
+  budget = state.budget_of(driver)
+  week_ml = left_ml(state, driver, periods.week_of(state.today()), budget.weekly_ml)
+  month_ml = left_ml(state, driver, periods.month_of(state.today()), budget.monthly_ml)
+  budgets.grant(day_ml, week_ml, month_ml)
+}
+
+// A period with no cap isn't added up, so a driver with no budget costs a pump no time.
+fn left_ml(state: State, driver: Str, period: Period, cap_ml: BudgetVolume?) -> Size? {
+  if cap_ml is none { none } else { balance(state, driver, period, cap_ml).available_ml() }
 }
 
 spec fn has_ref(state: State, id: Int, asked: HoldRequest) -> Bool {

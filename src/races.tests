@@ -3,7 +3,8 @@
 import tasks
 import server/scenarios
 import ./clients {
-  advance_to_day, ask, cancel, client, outcome, purge, put_driver, set_clock, settle, with_server,
+  advance_to_day, ask, cancel, client, outcome, purge, put_budget, put_driver, set_clock, settle,
+  with_server,
 }
 
 with scenarios
@@ -22,6 +23,22 @@ test "racing pumps are never granted the same volume" {
       == [(1, 60), (2, 40)]
     expect replies.count(reply => outcome(reply) == "409 daily_volume") == 2
     expect used("held_ml") == 100
+  })
+}
+
+test "racing pumps are never granted the same part of a budget" {
+  with_server(() => {
+    is_weekly = each(true, false)
+    _ = put_driver("ann", 1_000, 9)
+    _ = if is_weekly { put_budget("ann", 130, none) } else { put_budget("ann", none, 130) }
+    _ = (ask("pump-a", "earlier", "ann", 30), settle("pump-a", 1, 30))
+    advance_to_day(1)
+    replies =
+      simulate(only: [], () => tasks.map_index(4, i => ask(pumps[i % 2], "r{i}", "ann", 60)))
+    granted = replies.filter(reply => reply.status() == 201)
+    expect granted.map(reply => reply.int_at("granted_ml")).sorted() == [40, 60]
+    refusal = if is_weekly { "409 weekly_volume" } else { "409 monthly_volume" }
+    expect replies.count(reply => outcome(reply) == refusal) == 2
   })
 }
 

@@ -15,6 +15,8 @@ pub table Refusal    | status: u16 {
   blocked            | 409
   daily_fills        | 409
   daily_volume       | 409
+  weekly_volume      | 409
+  monthly_volume     | 409
   too_many_open      | 409
   full               | 409
   already_settled    | 409
