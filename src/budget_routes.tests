@@ -141,3 +141,41 @@ test "R15: a new week or month starts afresh, with nothing carried over either w
     expect ask("pump-a", "a3", "ann", 100).int_at("granted_ml") == 35
   })
 }
+
+fn names_in(page: Reply) -> List<Text> {
+  List.filled_by(page.int_at("budgets.size"), at => page.text_at("budgets.{at}.driver"))
+}
+
+test "R18: the fleet is listed in ASCII order, from after any name" {
+  with_server(() => {
+    admin = client("admin")
+    expect admin.get("/budgets").body == `{"budgets":[],"next":null}`
+    names: List<Text> = ["-", "10", "9", "Zed", "an", "an-", "anN", "ann", "b"]
+    for name in names.reversed() { _ = put_driver(name, 100, 9) }
+    _ = (put_budget("ann", 50, 60), ask("pump-a", "a1", "ann", 7))
+
+    expect names_in(admin.get("/budgets")) == names
+    for (after, skipped) in [("an", 5), ("a", 4), ("b", 9), ("z".repeat(64), 9)] {
+      expect names_in(admin.get("/budgets?after={after}")) == names[skipped..]
+    }
+
+    advance_to_day(4)
+    expect admin.get("/budgets").json_at("budgets.7") == budget_on(4).body
+    expect admin.get("/budgets?day=0").json_at("budgets.7") == budget_on(0).body
+  })
+}
+
+test "R18: a page has at most 100 drivers, and a next only if more follow" {
+  with_server(() => {
+    names = List.filled_by(101, n => "d{n.zero_pad(3)}")
+    for name in names { _ = put_driver(name, 100, 9) }
+
+    admin = client("admin")
+    first = admin.get("/budgets")
+    expect names_in(first) == names[..100] and first.text_at("next") == "d099"
+    for (after, skipped) in [("d099", 100), ("d000", 1)] {
+      rest = admin.get("/budgets?after={after}")
+      expect names_in(rest) == names[skipped..] and rest.json_at("next") == "null"
+    }
+  })
+}

@@ -167,6 +167,27 @@ test "a budget's cap is null, or an integer from 0 to 1,000,000,000" {
   })
 }
 
+test "the fleet's budgets check the caller, and then `day` and `after`, which has a name's form" {
+  with_server(() => {
+    admin = client("admin")
+    expect outcome(anonymous().get("/budgets?day=x")) == "401 unauthorized"
+    expect outcome(client("ann").put("/budgets", budget)) == "405 method_not_allowed"
+    for name in ["ann", "pump-a"] {
+      expect outcome(client(name).get("/budgets?day=x&after=")) == "403 forbidden"
+    }
+
+    for day in ["", "47483", "-0", "x", "1&day=1"] {
+      expect outcome(admin.get("/budgets?day={day}")) == "400 malformed"
+    }
+
+    for after in ["", "a".repeat(65), "a_b", "a+b", "%ff", "a&after=a"] {
+      expect outcome(admin.get("/budgets?after={after}")) == "400 malformed"
+    }
+
+    expect outcome(admin.get("/budgets?day=47482&after=%61&x=%zz")) == "200"
+  })
+}
+
 fn clock_at_host(caller: Str, host: Str) -> Text {
   outcome(client(caller).with_header("host", host).get("/clock"))
 }

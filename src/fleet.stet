@@ -81,6 +81,16 @@ fn balance(state: State, driver: Str, period: Period, cap_ml: BudgetVolume?) -> 
 
 const page_size = 100
 
+pub data Standings { budgets: List<Standing>, next: Text? }
+
+// Returns where the first drivers whose names are above `after` stand (R18).
+pub fn list_standings(state: State, day: Day, after: Str) -> Standings {
+  var names = state.drivers.all().after(after).limit(page_size + 1).keys()
+  next = if names.size > page_size { some(names[page_size - 1]) } else { none }
+  names.truncate(page_size)
+  Standings { budgets: names.map(name => standing(state, name, day)), next }
+}
+
 pub data Page { holds: List<Hold>, next: HoldId? }
 
 // Returns the first of a driver's holds of a day whose ids are above `after` (R12).

@@ -15,6 +15,7 @@ const calls: List<(Text, Text, Text)> = [
   ("GET", "/drivers/ann/holds", ""),
   ("PUT", "/drivers/ann/budget", `{"weekly_ml":null,"monthly_ml":null}`),
   ("GET", "/drivers/ann/budget", ""),
+  ("GET", "/budgets", ""),
   ("POST", "/holds", `{"ref":"settled","driver":"ann","ml":10}`),
   ("GET", "/holds/1", ""),
   ("POST", "/holds/1/settle", `{"ml":7}`),

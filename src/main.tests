@@ -2,7 +2,8 @@
 import json
 import server/scenarios { Reply, anonymous, becomes_true, kill, start, stored_rows, wait }
 import ./clients {
-  advance_to_day, ask, cancel, client, outcome, purge, put_driver, set_clock, settle, with_server,
+  advance_to_day, ask, cancel, client, outcome, purge, put_budget, put_driver, set_clock, settle,
+  with_server,
 }
 
 with scenarios
@@ -51,6 +52,45 @@ test "the owner's example" {
       client("ann").get("/drivers/ann/usage?day=0"),
       200,
       `{"driver":"ann","day":0,"settled_ml":55000,"held_ml":70000,"fills":2,"available_ml":0,"over_ml":25000}`,
+    )
+
+    // The example of budgets goes on from there.
+    expect_reply(
+      put_budget("ann", 140_000, 170_000),
+      200,
+      `{"driver":"ann","weekly_ml":140000,"monthly_ml":170000}`,
+    )
+    expect_reply(set_clock(345_500), 200, `{"now":345500,"day":3}`)
+    expect_reply(
+      ask("pump-a", "a3", "ann", 100_000),
+      201,
+      `{"id":4,"asked_ml":100000,"granted_ml":85000,"day":3,"expires_at":346400}`,
+    )
+    expect outcome(ask("pump-b", "b2", "ann", 100_000)) == "409 weekly_volume"
+
+    expect_reply(set_clock(345_600), 200, `{"now":345600,"day":4}`)
+    expect_reply(
+      ask("pump-b", "b2", "ann", 100_000),
+      201,
+      `{"id":5,"asked_ml":100000,"granted_ml":30000,"day":4}`,
+    )
+    month = `"month":{"first_day":0,"last_day":30,"cap_ml":170000,"settled_ml":55000,`
+      + `"held_ml":115000,"available_ml":0,"over_ml":0}`
+    expect_reply(
+      client("ann").get("/drivers/ann/budget"),
+      200,
+      `{"driver":"ann","day":4,"available_ml":0,"week":{"first_day":4,"last_day":10,`
+        + `"cap_ml":140000,"settled_ml":0,"held_ml":30000,"available_ml":110000,"over_ml":0},`
+        + month
+        + `}`,
+    )
+    expect_reply(
+      client("admin").get("/budgets?day=1"),
+      200,
+      `{"budgets":[{"driver":"ann","day":1,"available_ml":0,"week":{"first_day":0,"last_day":3,`
+        + `"cap_ml":140000,"settled_ml":55000,"held_ml":85000,"available_ml":0,"over_ml":0},`
+        + month
+        + `}],"next":null}`,
     )
   })
 }

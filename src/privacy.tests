@@ -2,13 +2,13 @@
 // Ids run across the service (R8), so that a hold was made at all is no secret.
 import server/scenarios { Reply, anonymous }
 import server/two_worlds
-import ./clients { ask, cancel, client, put_driver, settle, with_server }
+import ./clients { ask, cancel, client, put_budget, put_driver, settle, with_server }
 
 with scenarios
 
 const paths: List<Text> = [
   "/holds/1", "/holds/2", "/drivers/ann", "/drivers/ann/usage", "/drivers/ann/holds",
-  "/drivers/bo/usage", "/drivers/bo/holds",
+  "/drivers/bo/usage", "/drivers/bo/holds", "/drivers/ann/budget", "/drivers/bo/budget", "/budgets",
 ]
 
 // Both secrets are about hold 2. Hold 1 is the outsiders' own.
@@ -37,6 +37,10 @@ test "other drivers and pumps can't tell how a hold ended" {
 
 test "other drivers and pumps can't tell whose a hold is, its ref or its volume" {
   expect_hidden(() => ask("pump-a", "r2", "ann", 10), () => ask("pump-a", "r3", "pump-b", 20))
+}
+
+test "other drivers and pumps can't read a driver's budget" {
+  expect_hidden(() => put_budget("ann", 50, none), () => put_budget("ann", none, 60))
 }
 
 test "a driver can't tell that another exists" {

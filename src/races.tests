@@ -51,6 +51,24 @@ test "racing pumps are never granted the same fill" {
   })
 }
 
+test "a page of budgets shows one moment, though the clock moves as it's read" {
+  with_server(() => {
+    for name in ["ann", "bo"] {
+      _ = (put_driver(name, 100, 9), ask("pump-a", name, name, 10))
+    }
+
+    (page, _) = simulate(only: [], () => {
+      tasks.all(() => client("admin").get("/budgets"), () => set_clock(86_400))
+    })
+
+    seen = [0, 1].map(at => {
+      (page.int_at("budgets.{at}.day"), page.int_at("budgets.{at}.week.held_ml"))
+    })
+
+    expect seen[0] == seen[1] and seen[0] is (0, 10) | (1, 0)
+  })
+}
+
 test "racing repeats of a request make one hold" {
   with_server(() => {
     _ = put_driver("ann", 100, 9)

@@ -30,6 +30,7 @@ pub fn add_routes(edit router: http.Router<Text>) {
   router.read("GET /drivers/:name/holds", list_holds)
   router.write("PUT /drivers/:name/budget", put_budget)
   router.read("GET /drivers/:name/budget", show_budget)
+  router.read("GET /budgets", list_budgets)
   router.write("POST /holds", request_hold)
   router.read("GET /holds/:id", show_hold)
   router.write("POST /holds/:id/settle", settle)
@@ -230,6 +231,26 @@ fn show_budget(
   wanted_day = wanted.read()
   look_up(request, state => {
     standing_reply(fleet.standing(state, driver, wanted_day else state.today()))
+  })
+}
+
+data NamesWanted { after: Text? }
+NamesWanted is http.Query { null_is_none = false }
+
+data StandingsReply { budgets: List<StandingReply>, next: Text? }
+StandingsReply is Json { writes_null = true }
+
+fn list_budgets(
+  _: Manager,
+  request: Request,
+  wanted: DayWanted,
+  names_wanted: NamesWanted,
+) -> StandingsReply {
+  wanted_day = wanted.read()
+  after: Text = if names_wanted.after is some(name) { valid(Name.of(name)) } else { "" }
+  look_up(request, state => {
+    page = fleet.list_standings(state, wanted_day else state.today(), after)
+    StandingsReply { budgets: page.budgets.map(one => standing_reply(one)), next: page.next }
   })
 }
 
