@@ -3,13 +3,14 @@
 import random
 import server/scenarios { Reply, kill, start }
 import ./clients { client, outcome, with_server }
-import ./model { Answer, Driver, Model }
+import ./model { Answer, Budget, Driver, Model }
 
 with scenarios
 
 const callers: List<Text> = ["admin", "pump-a", "pump-b", "ann", "bo"]
 const drivers: List<Text> = ["ann", "bo"]
 const volumes: List<Int> = [1, 30, 70, 2_000_000]
+const caps: List<Int?> = [none, none, none, 0, 100, 171, 1_000_000_000]
 
 type Run {
   rng: random.Rng,
@@ -39,6 +40,11 @@ fn Run.put_driver(edit self, name: Str, daily_ml: Int, daily_fills: Int, blocked
   @compare(clients.put_driver(name, daily_ml, daily_fills, blocked), wanted)
 }
 
+fn Run.put_budget(edit self, driver: Str, weekly_ml: Int?, monthly_ml: Int?) {
+  wanted = @model.put_budget(Budget { driver, weekly_ml, monthly_ml })
+  @compare(clients.put_budget(driver, weekly_ml, monthly_ml), wanted)
+}
+
 fn Run.ask(edit self, pump: Str, ref: Str, driver: Str, ml: Int) {
   wanted = @model.ask(pump, ref, driver, ml)
   @compare(clients.ask(pump, ref, driver, ml), wanted)
@@ -49,6 +55,8 @@ fn Run.look_at_day(edit self, caller: Str, driver: Str, day: Int, after: Int) {
   @compare(client(caller).get("/drivers/{driver}/usage?day={day}"), usage)
   page = @model.list(caller, driver, day, after)
   @compare(client(caller).get("/drivers/{driver}/holds?day={day}&after={after}"), page)
+  budget = @model.budget(caller, driver, day)
+  @compare(client(caller).get("/drivers/{driver}/budget?day={day}"), budget)
 }
 
 fn Run.step(edit self) {
@@ -57,7 +65,7 @@ fn Run.step(edit self) {
   pump = @mostly(hold?.pump else "pump-a", callers)
   driver = @mostly(hold?.driver else "ann", drivers)
   ml = @pick(volumes)
-  match @rng.below(40) {
+  match @rng.below(45) {
     0..=9 => @ask(@mostly("pump-a", callers), "r{@rng.below(40)}", @pick(drivers), ml)
     10..=11 => @ask(pump, hold?.ref else "r0", driver, hold?.asked_ml else ml)
     12..=17 => {
@@ -98,8 +106,17 @@ fn Run.step(edit self) {
     }
     38 => if @rng.below(3) == 0 {
       @put_driver(driver, 10_000_000, 100, false)
+      @put_budget(driver, none, none)
       for _ in 0..33 { @ask(pump, "burst-{@model.last_id}", driver, 1) }
     }
+    39..=40 => @put_budget(@pick(drivers), @pick(caps), @pick(caps))
+    41..=42 => {
+      (caller, after) = (@mostly("admin", callers), @mostly("a", drivers))
+      day = max(@model.today() - @pick([0, 1, 7, 91]), 0)
+      wanted = @model.fleet(caller, day, after)
+      @compare(client(caller).get("/budgets?day={day}&after={after}"), wanted)
+    }
+    43 => @set_clock(@model.now + @pick([1, 2, 6]) * 86_400)
     else => {
       kill()
       start([])
@@ -137,8 +154,10 @@ test "a long run agrees with the model, and meets every refusal that the model h
     "409 clock_jump",
     "409 daily_fills",
     "409 daily_volume",
+    "409 monthly_volume",
     "409 ref_conflict",
     "409 too_many_open",
     "409 too_recent",
+    "409 weekly_volume",
   ]
 }

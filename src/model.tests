@@ -38,10 +38,31 @@ data Usage is Json {
 data Page { holds: List<Hold>, next: Int? }
 Page is Json { writes_null = true }
 
+pub data Budget { driver: Text, weekly_ml: Int? = none, monthly_ml: Int? = none }
+Budget is Json { writes_null = true }
+
+data Period {
+  first_day: Int,
+  last_day: Int,
+  cap_ml: Int?,
+  settled_ml: Int,
+  held_ml: Int,
+  available_ml: Int?,
+  over_ml: Int,
+}
+
+Period is Json { writes_null = true }
+
+data Standing is Json { driver: Text, day: Int, available_ml: Int, week: Period, month: Period }
+
+data Standings { budgets: List<Standing>, next: Text? }
+Standings is Json { writes_null = true }
+
 pub data Model {
   now: Int = 0,
   last_id: Int = 0,
   drivers: Map<Text, Driver> = Map(),
+  budgets: Map<Text, Budget> = Map(),
   holds: List<Hold> = [],
 }
 
@@ -117,6 +138,54 @@ pub fn Model.usage(self, caller: Str, name: Str, day: Int) -> Answer {
   ok(@recount(driver, day))
 }
 
+pub fn Model.put_budget(edit self, budget: Budget) -> Answer {
+  if not @drivers.has(budget.driver) { return refuse(404, "not_found") }
+  @budgets[budget.driver] = budget
+  ok(budget)
+}
+
+fn Model.period(self, driver: Driver, days: (Int, Int), cap_ml: Int?) -> Period {
+  (first_day, last_day) = days
+  usages = List.filled_by(last_day - first_day + 1, n => @recount(driver, first_day + n))
+  settled_ml = usages.sum(usage => usage.settled_ml)
+  held_ml = usages.sum(usage => usage.held_ml)
+  left = cap_ml.map(cap => cap - settled_ml - held_ml)
+  Period {
+    first_day,
+    last_day,
+    cap_ml,
+    settled_ml,
+    held_ml,
+    available_ml: left.map(ml => max(ml, 0)),
+    over_ml: max(-(left else 0), 0),
+  }
+}
+
+fn Model.standing(self, driver: Driver, day: Int) -> Standing {
+  budget = @budgets.get(driver.name) else Budget { driver: driver.name }
+  week = @period(driver, week_of(day), budget.weekly_ml)
+  month = @period(driver, month_of(day), budget.monthly_ml)
+  var available_ml = @recount(driver, day).available_ml
+  for left in [week.available_ml, month.available_ml] {
+    if left is some(ml) and ml < available_ml { available_ml = ml }
+  }
+
+  Standing { driver: driver.name, day, available_ml, week, month }
+}
+
+pub fn Model.budget(self, caller: Str, name: Str, day: Int) -> Answer {
+  if caller != "admin" and caller != name { return refuse(403, "forbidden") }
+  driver = @drivers.get(name) else return refuse(404, "not_found")
+  ok(@standing(driver, day))
+}
+
+pub fn Model.fleet(self, caller: Str, day: Int, after: Str) -> Answer {
+  if caller != "admin" { return refuse(403, "forbidden") }
+  later = @drivers.values().filter(driver => driver.name > after).sorted_by(it => copy it.name)
+  next = if later.size > 100 { some(later[99].name) } else { none }
+  ok(Standings { budgets: later.first_items(100).map(driver => @standing(driver, day)), next })
+}
+
 pub fn Model.list(self, caller: Str, name: Str, day: Int, after: Int) -> Answer {
   if caller != "admin" and caller != name { return refuse(403, "forbidden") }
   if not @drivers.has(name) { return refuse(404, "not_found") }
@@ -140,6 +209,9 @@ pub fn Model.ask(edit self, pump: Str, ref: Str, name: Str, ml: Int) -> Answer {
   if driver.blocked { return refuse(409, "blocked") }
   if usage.fills >= driver.daily_fills { return refuse(409, "daily_fills") }
   if usage.available_ml == 0 { return refuse(409, "daily_volume") }
+  standing = @standing(driver, @today())
+  if standing.week.available_ml == 0 { return refuse(409, "weekly_volume") }
+  if standing.month.available_ml == 0 { return refuse(409, "monthly_volume") }
   if @holds.count(hold => hold.pump == pump and hold.state == "open") >= 32 {
     return refuse(409, "too_many_open")
   }
@@ -151,7 +223,7 @@ pub fn Model.ask(edit self, pump: Str, ref: Str, name: Str, ml: Int) -> Answer {
     ref,
     driver: name,
     asked_ml: ml,
-    granted_ml: min(ml, usage.available_ml),
+    granted_ml: min(ml, standing.available_ml),
     day: @today(),
     created_at: @now,
     expires_at: @now + 900,
