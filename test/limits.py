@@ -23,6 +23,15 @@ def most_drivers(admin):
     admin.ok("PUT", f"/drivers/{DRIVER}", caps())
 
 
+def whole_fleet(admin):
+    names, query = [], ""
+    while query is not None:
+        page = admin.ok("GET", f"/budgets{query}")
+        names += [budget["driver"] for budget in page["budgets"]]
+        query = page["next"] and f"?after={page['next']}"
+    assert len(names) == 10_000 and names == sorted(set(names))
+
+
 def fullest_day(admin):
     """A hundred holds expire every 900 seconds of the last whole day, and all are settled late."""
     pumps = [Client(name) for name in PUMPS for _ in range(25)]
@@ -37,6 +46,10 @@ def fullest_day(admin):
         together(pumps, [("POST", f"/holds/{id}/settle", {"ml": 2_000_000}) for id in ids])
     usage = admin.ok("GET", f"/drivers/{DRIVER}/usage?day={day}")
     assert (usage["settled_ml"], usage["fills"], usage["over_ml"]) == (19_200_000_000, 9_600, 19_190_000_000)
+
+    admin.ok("PUT", f"/drivers/{DRIVER}/budget", {"weekly_ml": None, "monthly_ml": 1_000_000_000})
+    month = admin.ok("GET", f"/drivers/{DRIVER}/budget?day={day}")["month"]
+    assert (month["settled_ml"], month["over_ml"]) == (19_200_000_000, 18_200_000_000)
 
     listed, after = [], 0
     while after is not None:
@@ -53,4 +66,5 @@ with Server(PUMPS):
     manager = Client("admin")
     largest_body(manager)
     most_drivers(manager)
+    whole_fleet(manager)
     fullest_day(manager)

@@ -18,6 +18,16 @@ def racing_pumps_share_one_allowance(admin):
         assert answers.count((409, {"error": "daily_volume"})) == len(pumps) - 30
 
 
+def racing_pumps_share_one_budget(admin):
+    pumps = [Client(name) for name in PUMPS]
+    for period in ["weekly", "monthly"]:
+        admin.ok("PUT", f"/drivers/{period}", caps())
+        admin.ok("PUT", f"/drivers/{period}/budget", {"weekly_ml": None, "monthly_ml": None, f"{period}_ml": 1_000})
+        answers = together(pumps, [asking(period, period, 70)] * len(pumps))
+        assert sorted(hold["granted_ml"] for status, hold in answers if status == 201) == [20] + [70] * 14
+        assert answers.count((409, {"error": f"{period}_volume"})) == len(pumps) - 15
+
+
 def answers_outlast_a_kill(server, turn):
     driver = f"survivor-{turn}"
     admin = Client("admin")
@@ -41,3 +51,4 @@ with Server(PUMPS) as server:
     racing_pumps_share_one_allowance(Client("admin"))
     ids = [id for turn in range(1, 9) for id in answers_outlast_a_kill(server, turn)]
     assert sorted(ids) == list(range(301, 301 + 8 * len(PUMPS))), "an id was skipped or reused"
+    racing_pumps_share_one_budget(Client("admin"))

@@ -1,0 +1,75 @@
+#!/usr/bin/env python3
+"""A month's history mustn't hold up a pump, or the manager's page of budgets.
+
+A hundred drivers have 100 fills on each of January's first 30 days, and one has the most that a day
+can hold, 9,600, settled late. It takes a few minutes. Run it with PROGRAM and PORT set.
+"""
+import os
+import statistics
+import sys
+import time
+
+sys.path.insert(0, os.path.join(os.path.dirname(__file__), "..", "test"))
+from harness import DAY, Client, Server, asking, caps, together
+
+PUMPS = [f"pump-{n}" for n in range(10)]
+BUSY = [f"busy-{n:03}".ljust(64, "d") for n in range(100)]
+BUSIEST, IDLE, UNCAPPED = (name.ljust(64, "d") for name in ["a-busiest", "idle", "uncapped"])
+
+
+def ask_for_100(pumps, driver, batch):
+    answers = together(pumps, [asking(f"{batch}-{n}", driver) for n in range(100)])
+    return [hold["id"] for _, hold in answers]
+
+
+def settle(pumps, ids):
+    answers = together(pumps, [("POST", f"/holds/{id}/settle", {"ml": 1}) for id in ids])
+    assert all(status == 200 for status, _ in answers), answers
+
+
+def fill_day(admin, pumps, day):
+    admin.ok("PUT", "/clock", {"now": day * DAY})
+    for n, driver in enumerate(BUSY):
+        settle(pumps, ask_for_100(pumps, driver, f"{day}-busy-{n}"))
+    expired = []
+    for n in range(96):
+        expired.append(ask_for_100(pumps, BUSIEST, f"{day}-{n}"))
+        admin.ok("PUT", "/clock", {"now": day * DAY + 900 * (n + 1)})
+    for ids in expired:
+        settle(pumps, ids)
+
+
+def median_ms(what, call):
+    times = []
+    for turn in range(25):
+        began = time.monotonic()
+        call(turn)
+        times.append(1000 * (time.monotonic() - began))
+    print(f"{what}: {statistics.median(times):.2f} ms", flush=True)
+    return statistics.median(times)
+
+
+def hold_ms(what, pump, driver):
+    return median_ms(f"a hold for {what}", lambda turn: pump.ok(*asking(f"timed-{turn}", driver)))
+
+
+with Server(PUMPS) as server:
+    admin = Client("admin")
+    for driver in [*BUSY, BUSIEST, IDLE, UNCAPPED]:
+        admin.ok("PUT", f"/drivers/{driver}", caps())
+    for driver in [*BUSY, BUSIEST, IDLE]:
+        admin.ok("PUT", f"/drivers/{driver}/budget", {"weekly_ml": 10**9, "monthly_ml": 10**9})
+    pumps = [Client(name) for _ in range(10) for name in PUMPS]
+    for day in range(30):
+        fill_day(admin, pumps, day)
+
+    hold_ms("a driver with no budget", pumps[0], UNCAPPED)
+    idle = hold_ms("an idle driver", pumps[1], IDLE)
+    assert hold_ms("a busy driver", pumps[2], BUSY[0]) < idle + 3
+    assert hold_ms("the busiest driver", pumps[3], BUSIEST) < idle + 3
+    assert median_ms("a page of budgets", lambda _: admin.ok("GET", "/budgets")) < 100
+
+    server.kill()
+    server.start()
+    page = Client("admin").ok("GET", "/budgets")["budgets"]
+    assert [budget["month"]["settled_ml"] for budget in page] == [288_000] + [3_000] * 99
