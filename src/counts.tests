@@ -1,8 +1,11 @@
 // The counts behind `too_many_open`, `full` and `removed` have no proof, so they're compared with a
-// recount of a list. The limits are small, and the sweep lags, so that purged rows are still there.
+// recount of a list. So are the settled totals that the store's index keeps, which the claims about
+// budgets take for granted. The limits are small, and the sweep lags, so that purged rows are
+// still there.
 import random
 import ./allowance { Settings }
 import ./fleet { HoldRequest, Limits }
+import ./periods { Period }
 import ./refusal { Refusal }
 import ./state { State }
 import ./sweeper
@@ -60,6 +63,56 @@ test "the limits on holds and a purge's count agree with a recount" (seed: u64) 
         expect fleet.purge(edit state, before_day) == size_before - kept.size
       }
       else => sweeper.sweep(edit state, 1)
+    }
+  }
+}
+
+const drivers: List<Text> = ["an", "ann"]  // One name begins the other.
+
+fn expect_true_totals(state: State, driver: Str, period: Period) {
+  days = List.filled_by(period.last_day - period.first_day + 1, n => period.first_day + n)
+  usages = days.map(day => state.usage(driver, day))
+  used = state.balance(driver, period, none).used
+  expect used.settled_ml == usages.sum(usage => usage.settled_ml)
+  expect used.held_ml == usages.sum(usage => usage.held_ml)
+}
+
+test "a week's and a month's volumes are the sums of their days' usage" (seed: u64) {
+  set_time_limit(120s)
+  var rng = random.new(seed), state = State { now: 28 * 86_400 }, made = List<Int>()
+  for driver in drivers {
+    settings = Settings { daily_ml: 10_000_000, daily_fills: 100, blocked: false }
+    fleet.put_driver(edit state, driver, settings)
+  }
+
+  for _ in 0..50 {
+    (driver, ml) = (drivers[rng.below(2)], 1 + rng.below(2_000_000))
+    id = 1 + rng.below(state.last_id + 1)
+    action = rng.below(20)
+
+    // A refused call changes nothing, so it's as good a step as any.
+    {
+      match action {
+        0..=6 => {
+          asked = HoldRequest { pump: "pump-a", ref: "r{rng.below(20)}", driver, ml }
+          if fleet.request_hold(edit state, asked) is :created(hold) { made.push(hold.day()) }
+        }
+        7..=11 => _ = fleet.settle(edit state, "pump-a", id, ml)
+        12 => _ = fleet.cancel(edit state, "pump-a", id)
+        13..=16 => state.now += clock_steps[rng.below(clock_steps.size)]
+        17 => {
+          before_day = state.today() + rng.below(2)
+          state.now += 91 * 86_400
+          _ = fleet.purge(edit state, before_day)
+        }
+        else => sweeper.sweep(edit state, 1)
+      }
+    } catch _ {}
+
+    day = rng.choice(made) else continue
+    for name in drivers {
+      expect_true_totals(state, name, periods.week_of(day))
+      expect_true_totals(state, name, periods.month_of(day))
     }
   }
 }

@@ -65,18 +65,40 @@ pub data Standing { driver: Text, day: Day, available_ml: Int, week: Balance, mo
 
 // Where a driver stands in the week and the month that `day` is in (R17).
 pub fn standing(state: State, driver: Str, day: Day) -> Standing {
+  claim if state.drivers.row(driver) is none { fails :not_found } else { succeeds }
+  claim if succeeds { result.driver == driver and result.day == day }
+  claim if succeeds and state.has_true_totals(driver) {
+    caps = state.budgets.row(driver) else Budget {}
+    is_balance(state, driver, result.week, periods.week_of(day), caps.weekly_ml)
+      and is_balance(state, driver, result.month, periods.month_of(day), caps.monthly_ml)
+  }
+
+  claim if succeeds and state.has_true_totals(driver) and state.drivers.row(driver) is some(caps) {
+    left = caps.daily_ml - state.taken_in(driver, Period { first_day: day, last_day: day })
+    result.available_ml == max(within_budget(state, driver, day, left), 0)
+  }
+
   daily_ml = settings_of(state, driver).daily_ml
   budget = state.budget_of(driver)
-  week = balance(state, driver, periods.week_of(day), budget.weekly_ml)
-  month = balance(state, driver, periods.month_of(day), budget.monthly_ml)
-  that_day = balance(state, driver, Period { first_day: day, last_day: day }, daily_ml)
+  week = state.balance(driver, periods.week_of(day), budget.weekly_ml)
+  month = state.balance(driver, periods.month_of(day), budget.monthly_ml)
+  that_day = state.balance(driver, Period { first_day: day, last_day: day }, daily_ml)
   day_ml = that_day.available_ml() else panic("a day always has a cap")
   available_ml = budgets.least(day_ml, week.available_ml(), month.available_ml())
   Standing { driver, day, available_ml, week, month }
 }
 
-fn balance(state: State, driver: Str, period: Period, cap_ml: BudgetVolume?) -> Balance {
-  Balance { period, cap_ml, used: state.volumes(driver, period) }
+spec fn is_balance(
+  state: State,
+  driver: Str,
+  shown: Balance,
+  period: Period,
+  cap_ml: Int?,
+) -> Bool {
+  shown.period == period
+    and shown.cap_ml == cap_ml
+    and shown.used.settled_ml == state.settled_in(driver, period.first_day, period.last_day)
+    and shown.used.held_ml == state.held_in(driver, period.first_day, period.last_day)
 }
 
 const page_size = 100
@@ -85,6 +107,31 @@ pub data Standings { budgets: List<Standing>, next: Text? }
 
 // Returns where the first drivers whose names are above `after` stand (R18).
 pub fn list_standings(state: State, day: Day, after: Str) -> Standings {
+  // It shows only drivers above `after`, each as their own route does, in rising order.
+  claim succeeds and every shown in result.budgets {
+    shown.driver > after and standing(state, shown.driver, day) returns own and own == shown
+  }
+
+  claim succeeds and every j in 0..result.budgets.size {
+    every i in 0..j { result.budgets[i].driver < result.budgets[j].driver }
+  }
+
+  // It leaves out none, except those that come after `next`.
+  claim succeeds and every name: Text {
+    if state.drivers.row(name) is not none and name > after {
+      result.budgets.any(shown => shown.driver == name)
+        or (result.next is some(next) and name > next)
+    }
+  }
+
+  // There's a `next` only if the page is full and more follow.
+  claim succeeds and result.budgets.size <= 100
+  claim if succeeds and result.next is some(next) {
+    result.budgets.size == 100
+      and next == result.budgets[99].driver
+      and any name: Text { state.drivers.row(name) is not none and name > next }
+  }
+
   var names = state.drivers.all().after(after).limit(page_size + 1).keys()
   next = if names.size > page_size { some(names[page_size - 1]) } else { none }
   names.truncate(page_size)
@@ -183,7 +230,9 @@ pub fn request_hold(edit state: State, asked: HoldRequest, limits: Limits = Limi
   }
 
   // R7, R8: Any other request gets the first refusal that applies, or else a new hold.
-  claim if (old state).is_valid() and not any id: Int { has_ref(old state, id, asked) } {
+  claim if (old state).is_valid()
+      and (has_no_budget(old state, asked.driver) or (old state).has_true_totals(asked.driver))
+      and not any id: Int { has_ref(old state, id, asked) } {
     match due_refusal(old state, asked, limits) {
       some(refusal) => fails refusal
       none => succeeds and result is :created(hold) and is_due(old state, asked, hold)
@@ -237,6 +286,18 @@ fn granted(decision: Decision) -> Volume {
 }
 
 fn grant_of_budget(state: State, driver: Str, day_ml: Volume) -> Decision {
+  claim if result is :granted(ml) { ml <= day_ml }
+  claim if has_no_budget(state, driver) or state.has_true_totals(driver) {
+    today = state.today()
+    if left_in_week(state, driver, today) is some(ml) and ml <= 0 {
+      result == :refused(:weekly_volume)
+    } else if left_in_month(state, driver, today) is some(ml) and ml <= 0 {
+      result == :refused(:monthly_volume)
+    } else {
+      result is :granted(ml) and ml == within_budget(state, driver, today, day_ml)
+    }
+  }
+
   budget = state.budget_of(driver)
   week_ml = left_ml(state, driver, periods.week_of(state.today()), budget.weekly_ml)
   month_ml = left_ml(state, driver, periods.month_of(state.today()), budget.monthly_ml)
@@ -245,7 +306,7 @@ fn grant_of_budget(state: State, driver: Str, day_ml: Volume) -> Decision {
 
 // A period with no cap isn't added up, so a driver with no budget costs a pump no time.
 fn left_ml(state: State, driver: Str, period: Period, cap_ml: BudgetVolume?) -> Size? {
-  if cap_ml is none { none } else { balance(state, driver, period, cap_ml).available_ml() }
+  if cap_ml is none { none } else { state.balance(driver, period, cap_ml).available_ml() }
 }
 
 spec fn has_ref(state: State, id: Int, asked: HoldRequest) -> Bool {
@@ -258,6 +319,9 @@ spec fn due_refusal(state: State, asked: HoldRequest, limits: Limits) -> Refusal
   if settings.blocked { return :blocked }
   if state.fills(asked.driver, state.now / 86_400) >= settings.daily_fills { return :daily_fills }
   if left_today(state, asked.driver) <= 0 { return :daily_volume }
+  today = state.today()
+  if left_in_week(state, asked.driver, today) is some(ml) and ml <= 0 { return :weekly_volume }
+  if left_in_month(state, asked.driver, today) is some(ml) and ml <= 0 { return :monthly_volume }
   lack_of_room(state, asked.pump, limits)
 }
 
@@ -267,14 +331,34 @@ spec fn left_today(state: State, driver: Str) -> Int {
   daily_ml - state.settled_ml(driver, today) - state.held_ml(driver, today)
 }
 
+spec fn has_no_budget(state: State, driver: Str) -> Bool {
+  (state.budgets.row(driver) else Budget {}) == Budget {}
+}
+
+spec fn left_in_week(state: State, driver: Str, day: Day) -> Int? {
+  budget = try state.budgets.row(driver)
+  (try budget.weekly_ml) - state.taken_in(driver, periods.week_of(day))
+}
+
+spec fn left_in_month(state: State, driver: Str, day: Day) -> Int? {
+  budget = try state.budgets.row(driver)
+  (try budget.monthly_ml) - state.taken_in(driver, periods.month_of(day))
+}
+
+// The least of `ml` and what the caps of the day's week and month leave, which may be negative.
+spec fn within_budget(state: State, driver: Str, day: Day, ml: Int) -> Int {
+  min(ml, min(left_in_week(state, driver, day) else ml, left_in_month(state, driver, day) else ml))
+}
+
 // R8
 spec fn is_due(state: State, asked: HoldRequest, hold: Hold) -> Bool {
+  day_ml = min(asked.ml, left_today(state, asked.driver))
   hold.id == state.last_id + 1
     and hold.pump == asked.pump
     and hold.ref == asked.ref
     and hold.driver == asked.driver
     and hold.asked_ml == asked.ml
-    and hold.granted_ml == min(asked.ml, left_today(state, asked.driver))
+    and hold.granted_ml == within_budget(state, asked.driver, state.today(), day_ml)
     and hold.created_at == state.now
     and hold.outcome is :pending
 }

@@ -16,6 +16,7 @@ pub fn week_of(day: Day) -> Period {
 
 pub fn month_of(day: Day) -> Period {
   claim result.first_day <= day <= result.last_day
+  claim never panics
 
   date = time.Date.from_day_number(day)
   first_day = day - date.day + 1

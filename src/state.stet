@@ -4,11 +4,11 @@ part usage, totals
 import server/saved_state { Tx }
 import server/store
 import ./allowance { Settings, Tally }
-import ./budgets { Budget, Volumes }
+import ./budgets { Balance, Budget, Volumes }
 import ./clock { Day, Time }
 import ./holds { Hold }
 import ./periods { Period }
-import ./values { HoldId }
+import ./values { BudgetVolume, HoldId, Name }
 
 pub type State {
   pub now: Time = 0,
@@ -121,11 +121,26 @@ pub State is saved_state.Stored {
       })
 
       tx.guard_rule("a new hold leaves its driver within the caps", within_caps)
+
+      within_budget = holds.all_changes(before.holds, (_, old_hold, new_hold) => {
+        hold = new_hold else return true
+        old_hold is not none or after.is_within_budget(hold.driver)
+      })
+
+      tx.guard_rule("a new hold leaves its driver within the budget", within_budget)
     } else {
       proved require if before.is_valid() {
         every id: Int {
           if before.holds.row(id) is none and holds.row(id) is some(hold) {
             after.keeps_caps(hold.driver)
+          }
+        }
+      }
+
+      proved require if before.is_valid() {
+        every id: Int {
+          if before.holds.row(id) is none and holds.row(id) is some(hold) {
+            if before.has_true_totals(hold.driver) { after.keeps_budget(hold.driver) }
           }
         }
       }

@@ -39,7 +39,10 @@ fn sample_state() -> State {
 
 // Returns the name of the first rule that the change breaks.
 fn broken_by(caller: Str = "pump-a", change: fn(edit State)) -> Text? {
-  before = sample_state()
+  broken_from(sample_state(), caller, change)
+}
+
+fn broken_from(before: State, caller: Str, change: fn(edit State)) -> Text? {
   var after = copy before, tx = saved_state.fake_tx(caller, Moment.epoch())
   change(edit after)
   saved_state.run_rules(before, after, edit tx)
@@ -112,6 +115,19 @@ test "a new hold leaves its driver within the caps" {
   })
 
   expect while_blocked == rule
+}
+
+test "a new hold leaves its driver within the budget" {
+  // Ann has 9 held today, and nothing else this week or month, so another 9 make 18.
+  for cap_ml in [17, 18] {
+    for budget in [Budget { weekly_ml: cap_ml }, Budget { monthly_ml: cap_ml }] {
+      var before = sample_state()
+      before.budgets.put("ann", budget)
+      broken = broken_from(before, "pump-a", state => state.add(new_hold))
+      expect broken
+        == if cap_ml == 18 { none } else { "a new hold leaves its driver within the budget" }
+    }
+  }
 }
 
 test "a settlement or a lower cap may leave a driver over the caps" {
