@@ -112,8 +112,8 @@ pub State is saved_state.Stored {
     kept_starts = tx.keeps_rule("a new hold is open, and dated now", start_open)
     proved require kept_starts
 
-    // Testing the caps would tally the day again for each new hold, so they're left to their proof.
-    // Only tests skip that.
+    // Testing the caps and the budget would add everything up again for each new hold, so they're
+    // left to their proofs. Only tests skip those.
     if tx.skips_proof {
       within_caps = holds.all_changes(before.holds, (_, old_hold, new_hold) => {
         hold = new_hold else return true

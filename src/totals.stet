@@ -17,10 +17,12 @@ fn State.volumes(self, driver: Str, period: Period) -> Volumes {
   proof no_days(self, driver, period.first_day, min(start - 1, period.last_day))
   proof no_days(self, driver, period.first_day, start - 1)
   for number in start..period.last_day + 1 {
-    invariant used.held_ml == @held_in(driver, period.first_day, number - 1)
+    // `used` has the days before this one.
     invariant if @has_true_totals(driver) {
       used.settled_ml == @settled_in(driver, period.first_day, number - 1)
     }
+
+    invariant used.held_ml == @held_in(driver, period.first_day, number - 1)
 
     proof one_more_day(self, driver, period.first_day, number)
     day = Day.of(number) else continue  // No hold is later than the last Day.
@@ -164,8 +166,6 @@ proof fn one_more_day(state: State, driver: Str, first_day: Int, day: Int) {
 proof fn sums_to_zero(state: State, amount: pure fn(Hold) -> Int) {
   require every hold: Hold { amount(hold) == 0 }
   claim state.holds.sum(amount) == 0
-
-  prove state.holds.sum(amount) == total(state.holds.contents(), amount)
 }
 
 proof fn sum_splits(
