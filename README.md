@@ -1,6 +1,6 @@
 # Fuel card authorization service
 
-An HTTP service that caps the fuel that each driver of a fleet takes in a day. A pump asks for a hold before it dispenses, and then settles the actual volume. SPEC.md has the API, and NOTES.md the choices made where it's silent.
+An HTTP service that caps the fuel that each driver of a fleet takes in a day, a week and a month. A pump asks for a hold before it dispenses, and then settles the actual volume. SPEC.md has the API, and NOTES.md the choices made where it's silent.
 
 ## Running it
 Build it with `stet build`, which writes tmp/main, or for production with `stet release`. Then:
@@ -17,29 +17,40 @@ In another terminal, give Ann a cap, ask for a hold and settle it:
     curl -H "$pump" 127.0.0.1:8080/holds/1/settle -d '{"ml":55000}'
     curl -H "$admin" 127.0.0.1:8080/drivers/ann/usage
 
+Then give her a weekly budget and no monthly one, and see where the fleet stands:
+
+    curl -H "$admin" -X PUT 127.0.0.1:8080/drivers/ann/budget -d '{"weekly_ml":140000,"monthly_ml":null}'
+    curl -H "$admin" 127.0.0.1:8080/budgets
+
 It listens on 127.0.0.1 alone, so put a proxy with TLS in front of it for real pumps. With a million holds of the longest names it took 560 MB of memory, and 4 seconds to restart. Allow it twice that memory.
+
+Data from before budgets opens as it is. Once a budget has been set, a release from before them refuses the data.
 
 ## What's proved
 All that's said of stored data assumes that the library's store and its indexes work as they say. The proofs are about calls that don't panic.
 
+A period's settled volume comes from a total that an index keeps for each driver's day. That those totals are right is only tested, and what's marked † takes it for granted. Which days make up a month is only tested too, for every day in range. A week's days are proved.
+
 ### Of every change, whichever route makes it
 - **Caps.** A new hold's driver exists and isn't blocked. A recount of all stored holds, with the new one, is within both of that day's caps.
+- **Budgets.†** Such a recount is within the caps of that week and that month too.
 - **Holds.** A new hold is open, is dated now and has an id that was never used. It then changes only by being settled or cancelled, once. A settlement is dated now, and is late exactly when the hold had expired.
 - **What stays.** The time never goes back, and no driver is deleted. No purge is undone or reaches the last 90 days, and only a purged hold is deleted.
-- **Who.** Only the manager sets the time or a driver, or purges. Only its own pump makes or settles a hold, and only that pump or the manager cancels it. That a token gives the right name is only tested.
+- **Who.** Only the manager sets the time, a driver or a budget, or purges. Only its own pump makes or settles a hold, and only that pump or the manager cancels it. That a token gives the right name is only tested.
 
-All but the caps are also checked at run time, at every change. That no pump has a ref twice is checked then too, by the store.
+All but the caps and the budgets are also checked at run time, at every change. That no pump has a ref twice is checked then too, by the store.
 
 ### Of each call
 These are about the function that a route calls. Reading the request, passing on its values and writing the JSON are only tested, except as said under Routes.
 
 - **Grants (P1) and tallies (P2)** are as the spec promises.
 - **Usage.** The settled volume, held volume and fills are R5's sums and count over all of that driver's stored holds of the day, or 0 if it's purged. From those and a cap, `available_ml` and `over_ml` are worked out as R5 says.
-- **Asking for a hold.** A repeat gets the stored hold or `ref_conflict`. Any other request gets R7's first refusal, or else R8's hold, which is stored as it's answered. A repeat or a refusal changes nothing. The server passes the spec's limits, but the counts behind `too_many_open` and `full` are only tested.
+- **Where a driver stands.†** A week's and a month's volumes are the sums of their days' usage, with purged days left out. Each period is set against the driver's present cap, and it and the outer `available_ml` are as R17 says.
+- **Asking for a hold.** A repeat gets the stored hold or `ref_conflict`. Any other request gets R7's first refusal, or else R8's hold, which is stored as it's answered (†, for a driver with a budget). A repeat or a refusal changes nothing. The server passes the spec's limits, but the counts behind `too_many_open` and `full` are only tested.
 - **Settling (P3) and cancelling.** Each gets exactly the answer of R9 to R11, whatever the caps and limits. The hold in the answer is the one that's stored, and nothing else changes. A retry of either is accepted and writes nothing.
-- **Lists.** A page has only that driver's stored holds of that day above `after`, in rising order, and at most 100. It skips none, and has a `next` exactly when more match.
-- **The clock, drivers and purges.** Each is accepted exactly when the spec says, and has the effect or gets the refusal that it says. A sweep changes no hold that isn't purged. That it removes the others is only tested, and so is a purge's `removed`.
-- **Privacy.** A hold that isn't purged is found exactly when it's the caller's own or the caller is the manager. Adding, changing or removing someone else's makes no difference to showing, settling or cancelling any hold, or to a driver's usage. The check for reading a driver admits just the manager and that driver. That the three routes use this check is only tested. Nothing is said of timing, or of what the spec itself gives away: ids show how many holds were made, and a pump that asks learns what a driver has left.
+- **Lists.** A page has only that driver's stored holds of that day above `after`, in rising order, and at most 100. It skips none, and has a `next` exactly when more match. The same goes for a page of budgets and the drivers above its `after`, and each entry is what that driver's own call gives.
+- **The clock, drivers, budgets and purges.** Each is accepted exactly when the spec says, and has the effect or gets the refusal that it says. A sweep changes no hold that isn't purged. That it removes the others is only tested, and so is a purge's `removed`.
+- **Privacy.** A hold that isn't purged is found exactly when it's the caller's own or the caller is the manager. Adding, changing or removing someone else's makes no difference to showing, settling or cancelling any hold, or to a driver's usage. The check for reading a driver admits just the manager and that driver. That the four routes use this check is only tested, and so is that only the manager lists the budgets. Nothing is said of timing, or of what the spec itself gives away: ids show how many holds were made, and a pump that asks learns what a driver has left.
 - **Routes.** Asking, settling and cancelling answer with success only if the store accepted a change after which the pump has that hold, it's settled with that volume, or it's cancelled. That this then survives a crash is only tested. `GET /holds/{id}` looks for the hold as the real caller.
 
 ## What's only tested
@@ -48,9 +59,11 @@ These are about the function that a route calls. Reading the request, passing on
 - That outsiders get the same bytes from the server with and without a secret, in src/privacy.tests.
 - That a purge makes room when memory is full, in test/full_memory.py.
 - The statuses, words and order of refusals over HTTP, in src/failures.tests, and what a proxy's or a browser's headers do to an answer, in src/headers.tests.
+- The index's totals of settled fuel. src/counts.tests compares weeks and months with their days' usage over random calls, and src/periods.tests compares every day's week and month with a plain calendar.
+- That a busy month holds up no pump, in slow/busy_month.py, which is run as below. With 288,000 fills in the driver's month, a hold took under 1 ms, and a page of 100 busy drivers' budgets took 12 ms.
 - The counts behind the limits on holds and `removed`. src/counts.tests compares them with a recount over random calls. src/fleet.tests reaches 100,000 holds of a pump and 1,000,000 in all, without HTTP or a disk. On the built program, test/limits.py reaches 10,000 drivers, and slow/million_holds.py fills and purges a million holds, which takes a few minutes:
 
       PROGRAM=tmp/main PORT=8081 slow/million_holds.py
 
 ## The code
-In src/, holds.stet, allowance.stet and clock.stet are the rules as pure functions. fleet.stet applies them to the data in state.stet, whose part usage.stet adds up a day, and sweeper.stet deletes what a purge left. routes.stet, callers.stet and wire.stet are the HTTP. privacy.stet has only proofs.
+In src/, holds.stet, allowance.stet, budgets.stet, periods.stet and clock.stet are the rules as pure functions. fleet.stet applies them to the data in state.stet, whose parts usage.stet and totals.stet add up a day and a period, and sweeper.stet deletes what a purge left. routes.stet, callers.stet and wire.stet are the HTTP. privacy.stet has only proofs.
