@@ -22,7 +22,7 @@ Then give her a weekly budget and no monthly one, and see where the fleet stands
     curl -H "$admin" -X PUT 127.0.0.1:8080/drivers/ann/budget -d '{"weekly_ml":140000,"monthly_ml":null}'
     curl -H "$admin" 127.0.0.1:8080/budgets
 
-It listens on 127.0.0.1 alone, so put a proxy with TLS in front of it for real pumps. With a million holds of the longest names it took 560 MB of memory, and 4 seconds to restart. Allow it twice that memory.
+It listens on 127.0.0.1 alone, so put a proxy with TLS in front of it for real pumps. With a million holds of the longest names it took 560 MB of memory, and 4 seconds to restart. Each day on which a driver has a settled hold takes about 130 bytes more. Allow it twice that memory.
 
 Data from before budgets opens as it is. Once a budget has been set, a release from before them refuses the data.
 
