@@ -1,7 +1,7 @@
 # Notes
 
 ## Open questions
-None.
+- May an expired hold be extended? The ticket names only settled and cancelled holds as examples of those that can't. For now it gets `not_extendable` (R19): its fuel may have been granted again, so opening it would break rules 1 and 7. That goes for every expired hold, even one that has had its full hour and whose `expires_at` wouldn't move, so a 200 always means that the hold is open. The pump can still settle it, as late.
 
 ## Rules that must always hold
 1. A driver is never granted more fuel than the day's, the week's and the month's caps leave, nor more fills than the day's, however many pumps ask at once.
@@ -13,6 +13,8 @@ None.
 7. Time never goes back, so an expired hold never opens again.
 8. A week's or a month's volumes always equal the sum of its days' usage, after any late settlement, cancellation, expiry or purge.
 9. Only the manager sets a budget, and only the manager and that driver read it.
+10. An extension changes nothing but that hold's `expires_at`, which never moves earlier, nor more than an hour past `created_at`.
+11. Only a hold's own pump extends it.
 
 ## Other rules that a user would notice
 - It listens on 127.0.0.1 alone, so pumps on other machines need a proxy.
