@@ -45,7 +45,7 @@ pub spec fn belongs_to(hold: Hold, driver: Str, day: Int) -> Bool {
 }
 
 pub spec fn is_open(hold: Hold, now: Int) -> Bool {
-  hold.outcome is :pending and now < hold.created_at + 900
+  hold.outcome is :pending and now < holds.expiry(hold)
 }
 
 pub spec fn adds_to_settled(hold: Hold, driver: Str, day: Int) -> Int {

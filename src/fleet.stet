@@ -360,6 +360,7 @@ spec fn is_due(state: State, asked: HoldRequest, hold: Hold) -> Bool {
     and hold.asked_ml == asked.ml
     and hold.granted_ml == within_budget(state, asked.driver, state.today(), day_ml)
     and hold.created_at == state.now
+    and holds.expiry(hold) == state.now + 900
     and hold.outcome is :pending
 }
 
@@ -425,7 +426,7 @@ pub fn settle(edit state: State, caller: Str, id: HoldId, ml: Volume) -> Hold {
           outcome: :settled(Settlement {
             ml,
             at: state.now,
-            late: state.now >= hold.created_at + 900,
+            late: state.now >= holds.expiry(hold),
           }),
         }
       :settled(first) if first.ml == ml => succeeds and result == hold

@@ -1,9 +1,12 @@
-// A hold, and the two ways to end one.
+// A hold, how it's extended, and the two ways to end one.
 import ./clock { Day, Time }
 import ./refusal { Refusal }
 import ./values { HoldId, Name, Volume }
 
-const lifetime = 900  // seconds
+const lifetime = 900        // seconds, from a hold's creation or its latest extension
+const longest_life = 3_600  // seconds, from its creation
+
+pub type ExtraSeconds = Int where 0 <= it <= longest_life - lifetime
 
 pub data Hold {
   id: HoldId,
@@ -14,6 +17,7 @@ pub data Hold {
   granted_ml: Volume,
   created_at: Time,
   outcome: Outcome = :pending,
+  extra_seconds: ExtraSeconds = 0,  // what its extensions have added to its life
 } where granted_ml <= asked_ml
 
 // Whether a pending hold is open or expired depends on the time, so expiry saves nothing.
@@ -25,11 +29,18 @@ pub type HoldState = open | expired | settled | cancelled
 // A hold belongs for good to the day on which it was created (R4).
 pub fn Hold.day(self) -> Day { clock.day_of(@created_at) }
 
-pub fn Hold.expires_at(self) -> Int { @created_at + lifetime }
+pub fn Hold.expires_at(self) -> Int {
+  claim result == expiry(self)
+
+  @created_at + lifetime + @extra_seconds
+}
+
+// The same in the spec's own numbers, for the claims.
+pub spec fn expiry(hold: Hold) -> Int { hold.created_at + 900 + hold.extra_seconds }
 
 pub fn Hold.state_at(self, now: Time) -> HoldState {
-  claim (result == :open) == (@outcome is :pending and now < @created_at + 900)
-  claim (result == :expired) == (@outcome is :pending and now >= @created_at + 900)
+  claim (result == :open) == (@outcome is :pending and now < expiry(self))
+  claim (result == :expired) == (@outcome is :pending and now >= expiry(self))
   claim (result == :settled) == (@outcome is :settled(_))
 
   match @outcome {
@@ -82,6 +93,15 @@ pub fn cancel(hold: Hold) -> (Verdict, Hold) {
 
   if hold.outcome is :settled(_) { return (:refused(:already_settled), hold) }
   (:accepted, Hold { ..hold, outcome: :cancelled })
+}
+
+// Gives a fill that isn't finished more time (R19). An expired hold gets none, since its fuel may
+// have been granted again.
+pub fn extend(hold: Hold, now: Time) -> (Verdict, Hold) {
+  if hold.state_at(now) != :open { return (:refused(:not_extendable), hold) }
+  expires_at = min(now + lifetime, hold.created_at + longest_life)
+  if expires_at <= hold.expires_at() { return (:accepted, hold) }
+  (:accepted, Hold { ..hold, extra_seconds: expires_at - hold.created_at - lifetime })
 }
 
 // The harm to rule out: once a pump has been told that its fuel is recorded, its retry is never

@@ -27,3 +27,44 @@ test "a refusal says how the hold ended" {
   expect settle(cancelled, 300, 86_001).0 == :refused(:cancelled)
   expect cancel(cancelled) == (:accepted, cancelled)
 }
+
+test "each extension gives 900 s from now, until the hold has had an hour" {
+  var hold = sample
+  steps: List<(Time, Int)> = [
+    (86_000, 86_900),
+    (86_001, 86_901),
+    (86_900, 87_800),
+    (86_900, 87_800),
+    (87_799, 88_699),
+    (88_698, 89_598),
+    (88_699, 89_599),
+    (88_701, 89_600),
+    (89_599, 89_600),
+  ]
+
+  for (now, expires_at) in steps {
+    (verdict, extended) = extend(hold, now)
+    expect verdict == :accepted and extended.expires_at() == expires_at and extended.day() == 0
+    hold = extended
+  }
+
+  expect extend(hold, 89_600) == (:refused(:not_extendable), hold)
+}
+
+test "an extended hold is late only from its new expiry" {
+  (_, extended) = extend(sample, 86_899)
+  expect settle(extended, 1, 87_798).1.settlement()?.late == false
+  expect settle(extended, 1, 87_799).1.settlement()?.late == true
+}
+
+test "only an open hold is extended" {
+  expect extend(sample, each(86_900, 89_600, 4_102_444_800)) == (:refused(:not_extendable), sample)
+  for ended in [settle(sample, 300, 86_001).1, cancel(sample).1] {
+    expect extend(ended, 86_002) == (:refused(:not_extendable), ended)
+  }
+}
+
+test "an extension may pass the last time that there is" {
+  last = Hold { ..sample, created_at: 4_102_444_000 }
+  expect extend(last, 4_102_444_800).1.expires_at() == 4_102_445_700
+}

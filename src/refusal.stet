@@ -21,6 +21,7 @@ pub table Refusal    | status: u16 {
   full               | 409
   already_settled    | 409
   cancelled          | 409
+  not_extendable     | 409
   too_recent         | 409
 }
 
