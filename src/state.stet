@@ -106,7 +106,8 @@ pub State is saved_state.Stored {
 
     start_open = holds.all_changes(before.holds, (_, old_hold, new_hold) => {
       hold = new_hold else return true
-      old_hold is not none or (hold.outcome is :pending and hold.created_at == now)
+      old_hold is not none
+        or (hold.outcome is :pending and hold.created_at == now and hold.expires_at() == now + 900)
     })
 
     kept_starts = tx.keeps_rule("a new hold is open, and dated now", start_open)
@@ -149,16 +150,37 @@ pub State is saved_state.Stored {
     ends_once = holds.all_changes(before.holds, (_, old_hold, new_hold) => {
       was = old_hold else return true
       hold = new_hold else return true
-      was.outcome is :pending and hold == Hold { ..was, outcome: hold.outcome }
+      was.outcome is :pending
+        and (hold == Hold { ..was, outcome: hold.outcome }
+          or hold == Hold { ..was, extra_seconds: hold.extra_seconds })
     })
 
-    kept_outcomes = tx.keeps_rule("a hold changes only by ending, and only once", ends_once)
+    kept_outcomes =
+      tx.keeps_rule("a hold changes only by being extended, or by ending once", ends_once)
     proved require kept_outcomes
+
+    stay_expired = holds.all_changes(before.holds, (_, old_hold, new_hold) => {
+      was = old_hold else return true
+      hold = new_hold else return true
+      now < was.expires_at() or hold.expires_at() == was.expires_at()
+    })
+
+    kept_expired = tx.keeps_rule("an expired hold never opens again", stay_expired)
+    proved require kept_expired
+
+    only_later = holds.all_changes(before.holds, (_, old_hold, new_hold) => {
+      was = old_hold else return true
+      hold = new_hold else return true
+      was.expires_at() <= hold.expires_at()
+    })
+
+    kept_expiries = tx.keeps_rule("an expiry never moves earlier", only_later)
+    proved require kept_expiries
 
     settled_now = holds.all_changes(before.holds, (_, _, new_hold) => {
       hold = new_hold else return true
       :settled(settlement) = hold.outcome else return true
-      settlement.at == now and settlement.late == (now >= hold.created_at + 900)
+      settlement.at == now and settlement.late == (now >= hold.expires_at())
     })
 
     kept_dates = tx.keeps_rule("a settlement has its true time and lateness", settled_now)

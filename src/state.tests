@@ -1,6 +1,6 @@
 // Each test breaks a rule in `State.rules` on purpose, so that it's noticed if one is weakened. It
 // names the rule that has to object, since another could otherwise hide the loss.
-import ./holds { Outcome, Settlement }
+import ./holds { ExtraSeconds, Outcome, Settlement }
 
 const noon = 92 * 86_400 + 43_200  // The changes are made then.
 
@@ -62,6 +62,10 @@ fn State.end(edit self, id: Int, outcome: Outcome) {
   expect @holds.update(id, hold => { hold.outcome = outcome })
 }
 
+fn State.set_extra(edit self, id: Int, seconds: ExtraSeconds) {
+  expect @holds.update(id, hold => { hold.extra_seconds = seconds })
+}
+
 const new_hold = hold_of(7, created_at: noon)
 
 test "time never goes back" {
@@ -87,6 +91,7 @@ test "a new hold is open, and dated now" {
     Hold { ..new_hold, created_at: noon + 1 },
     Hold { ..new_hold, outcome: settled(5, late: false) },
     Hold { ..new_hold, outcome: :cancelled },
+    Hold { ..new_hold, extra_seconds: 1 },
   )
 
   expect broken_by(state => state.add(hold)) == "a new hold is open, and dated now"
@@ -137,12 +142,29 @@ test "a settlement or a lower cap may leave a driver over the caps" {
   })
 }
 
-test "a hold changes only by ending, and only once" {
-  rule = "a hold changes only by ending, and only once"
+test "a hold changes only by being extended, or by ending once" {
+  rule = "a hold changes only by being extended, or by ending once"
   expect allows(state => state.end(2, each(settled(5), :cancelled)))
   expect broken_by(state => state.holds.put(2, Hold { ..hold_of(2), granted_ml: 8 })) == rule
   expect broken_by(state => state.end(3, each(settled(6), :cancelled, :pending))) == rule
   expect broken_by(state => state.end(4, settled(5))) == rule
+
+  extended = Hold { ..hold_of(6, created_at: noon - 899), extra_seconds: 899 }
+  expect allows(state => state.holds.put(6, extended))
+  expect broken_by(state => state.holds.put(6, Hold { ..extended, granted_ml: 8 })) == rule
+  expect broken_by(state => state.holds.put(6, Hold { ..extended, outcome: :cancelled })) == rule
+  for id in [3, 4] { expect broken_by(state => state.set_extra(id, 1)) == rule }
+}
+
+test "an expired hold never opens again" {
+  expect broken_by(state => state.set_extra(5, 900)) == "an expired hold never opens again"
+}
+
+test "an expiry never moves earlier" {
+  var before = sample_state()
+  before.set_extra(6, 899)
+  expect broken_from(before, "pump-a", state => state.set_extra(6, 898))
+    == "an expiry never moves earlier"
 }
 
 test "a settlement has its true time and lateness" {
@@ -152,6 +174,11 @@ test "a settlement has its true time and lateness" {
   expect broken_by(state => state.end(5, settled(5, late: false))) == rule
   expect broken_by(state => state.end(6, settled(5, late: true))) == rule
   expect broken_by(state => state.end(2, settled(5, at: each(noon - 1, noon + 1)))) == rule
+
+  var extended = sample_state()
+  extended.set_extra(5, 1)
+  expect broken_from(extended, "pump-a", state => state.end(5, settled(5, late: false))) is none
+  expect broken_from(extended, "pump-a", state => state.end(5, settled(5, late: true))) == rule
 }
 
 test "a purge is final, and spares the last 90 days" {
@@ -206,6 +233,7 @@ test "a hold is its pump's, though the manager may cancel it" {
   for caller in ["admin", "pump-b", "ann", ""] {
     expect broken_by(caller, state => state.add(new_hold)) == rule
     expect broken_by(caller, state => state.end(2, settled(5))) == rule
+    expect broken_by(caller, state => state.set_extra(6, 899)) == rule
     expect allows(caller, state => state.end(2, :cancelled)) == (caller == "admin")
   }
 
