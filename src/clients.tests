@@ -54,6 +54,8 @@ pub fn settle(pump: Str, id: Int, ml: Int) -> Reply {
 
 pub fn cancel(caller: Str, id: Int) -> Reply { client(caller).post("/holds/{id}/cancel", "") }
 
+pub fn extend(pump: Str, id: Int) -> Reply { client(pump).post("/holds/{id}/extend", "") }
+
 pub fn purge(before_day: Int) -> Reply {
   client("admin").post("/purge", json.object().put("before_day", before_day).finish())
 }

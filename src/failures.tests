@@ -90,12 +90,32 @@ test "an id is decimal digits, up to 2^53 - 1" {
     for id in ["9007199254740992", "9".repeat(30), "-0", "+1", "1.0", "1e1", "1_0", "x", "%ff"] {
       expect outcome(pump.get("/holds/{id}")) == "400 malformed"
       expect outcome(pump.post("/holds/{id}/cancel", "")) == "400 malformed"
+      expect outcome(pump.post("/holds/{id}/extend", "")) == "400 malformed"
       expect outcome(pump.post("/holds/{id}/settle", `{"ml":1}`)) == "400 malformed"
       expect outcome(pump.post("/holds/{id}/settle", `{}`)) == "400 missing_field"
     }
 
     expect outcome(pump.post("/holds/1/settle", `{"ml":0}`)) == "400 malformed"
     expect outcome(pump.post("/holds/1/cancel", " ".repeat(4097))) == "413 too_large"
+  })
+}
+
+test "an extension checks the caller, the body's size, the id, whose hold it is, and then its state" {
+  with_server(() => {
+    _ = put_driver("ann", 100, 9)
+    _ = (clients.ask("pump-a", "r", "ann", 10), clients.cancel("pump-a", 1))
+    (pump, too_long) = (client("pump-a"), "x".repeat(4097))
+    expect outcome(anonymous().post("/holds/x/extend", too_long)) == "401 unauthorized"
+    expect outcome(client("ann").get("/holds/x/extend")) == "405 method_not_allowed"
+    for name in ["admin", "ann", "bo"] {
+      expect outcome(client(name).post("/holds/x/extend", too_long)) == "403 forbidden"
+    }
+
+    expect outcome(pump.post("/holds/x/extend", too_long)) == "413 too_large"
+    expect outcome(pump.post("/holds/x/extend", "")) == "400 malformed"
+    expect outcome(clients.extend("pump-a", 2)) == "404 not_found"
+    expect outcome(clients.extend("pump-b", 1)) == "404 not_found"
+    expect outcome(pump.post("/holds/1/extend", "x".repeat(4096))) == "409 not_extendable"
   })
 }
 

@@ -464,6 +464,14 @@ pub fn cancel(edit state: State, caller: Str, id: HoldId) -> Hold {
   cancelled
 }
 
+pub fn extend(edit state: State, caller: Str, id: HoldId) -> Hold {
+  stored = hold_for(state, caller, id)
+  (verdict, extended) = holds.extend(stored, state.now)
+  if verdict is :refused(refusal) { fail refusal }
+  if extended != stored { state.holds.put(id, extended) }
+  extended
+}
+
 const days_kept = 90
 
 // Purges the holds of the days before `before_day`, and returns how many there were (R13).

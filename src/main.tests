@@ -2,8 +2,8 @@
 import json
 import server/scenarios { Reply, anonymous, becomes_true, kill, start, stored_rows, wait }
 import ./clients {
-  advance_to_day, ask, cancel, client, outcome, purge, put_budget, put_driver, set_clock, settle,
-  with_server,
+  advance_to_day, ask, cancel, client, extend, outcome, purge, put_budget, put_driver, set_clock,
+  settle, with_server,
 }
 
 with scenarios
@@ -92,6 +92,35 @@ test "the owner's example" {
         + month
         + `}],"next":null}`,
     )
+
+    // So does the example of an extension.
+    expect_reply(set_clock(346_399), 200, `{"now":346399,"day":4}`)
+    expect_reply(
+      extend("pump-a", 4),
+      200,
+      `{"id":4,"state":"open","granted_ml":85000,"day":3,"created_at":345500,`
+        + `"expires_at":347299,"late":false}`,
+    )
+    expect outcome(extend("pump-a", 5)) == "404 not_found"
+
+    kill()
+    start([])
+    expect_reply(set_clock(347_298), 200, `{"now":347298,"day":4}`)
+    expect_reply(
+      client("ann").get("/drivers/ann/budget"),
+      200,
+      `{"driver":"ann","day":4,"available_ml":30000,"week":{"first_day":4,"last_day":10,`
+        + `"cap_ml":140000,"settled_ml":0,"held_ml":0,"available_ml":140000,"over_ml":0},`
+        + `"month":{"first_day":0,"last_day":30,"cap_ml":170000,"settled_ml":55000,`
+        + `"held_ml":85000,"available_ml":30000,"over_ml":0}}`,
+    )
+    expect_reply(
+      settle("pump-a", 4, 80_000),
+      200,
+      `{"id":4,"state":"settled","day":3,"expires_at":347299,"settled_ml":80000,`
+        + `"settled_at":347298,"late":false}`,
+    )
+    expect outcome(extend("pump-a", 4)) == "409 not_extendable"
   })
 }
 

@@ -35,6 +35,7 @@ pub fn add_routes(edit router: http.Router<Text>) {
   router.read("GET /holds/:id", show_hold)
   router.write("POST /holds/:id/settle", settle)
   router.write("POST /holds/:id/cancel", cancel)
+  router.write("POST /holds/:id/extend", extend)
   router.write("POST /purge", purge)
 }
 
@@ -353,6 +354,14 @@ fn cancel(by: ManagerOrPump, request: Request, id: Later<Text>) -> Response {
     }
 
     hold = fleet.cancel(edit state, caller, hold_id)
+    http.json_of(200, hold_reply(hold, state.now))
+  })
+}
+
+fn extend(by: Pump, request: Request, id: Later<Text>) -> Response {
+  hold_id = wire.id_in(id)
+  save(request, by, (state, pump) => {
+    hold = fleet.extend(edit state, pump, hold_id)
     http.json_of(200, hold_reply(hold, state.now))
   })
 }
