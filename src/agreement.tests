@@ -50,6 +50,11 @@ fn Run.ask(edit self, pump: Str, ref: Str, driver: Str, ml: Int) {
   @compare(clients.ask(pump, ref, driver, ml), wanted)
 }
 
+fn Run.extend(edit self, pump: Str, id: Int) {
+  wanted = @model.extend(pump, id)
+  @compare(clients.extend(pump, id), wanted)
+}
+
 fn Run.look_at_day(edit self, caller: Str, driver: Str, day: Int, after: Int) {
   usage = @model.usage(caller, driver, day)
   @compare(client(caller).get("/drivers/{driver}/usage?day={day}"), usage)
@@ -65,7 +70,7 @@ fn Run.step(edit self) {
   pump = @mostly(hold?.pump else "pump-a", callers)
   driver = @mostly(hold?.driver else "ann", drivers)
   ml = @pick(volumes)
-  match @rng.below(45) {
+  match @rng.below(50) {
     0..=9 => @ask(@mostly("pump-a", callers), "r{@rng.below(40)}", @pick(drivers), ml)
     10..=11 => @ask(pump, hold?.ref else "r0", driver, hold?.asked_ml else ml)
     12..=17 => {
@@ -117,6 +122,12 @@ fn Run.step(edit self) {
       @compare(client(caller).get("/budgets?day={day}&after={after}"), wanted)
     }
     43 => @set_clock(@model.now + @pick([1, 2, 6]) * 86_400)
+    44..=47 => @extend(pump, id)
+    // A slow fill, which may use up its hour.
+    48 => for _ in 0..@pick([1, 2, 5]) {
+      @set_clock(@model.now + @pick([800, 899]))
+      @extend("pump-a", @model.last_id)
+    }
     else => {
       kill()
       start([])
@@ -155,6 +166,7 @@ test "a long run agrees with the model, and meets every refusal that the model h
     "409 daily_fills",
     "409 daily_volume",
     "409 monthly_volume",
+    "409 not_extendable",
     "409 ref_conflict",
     "409 too_many_open",
     "409 too_recent",

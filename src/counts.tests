@@ -14,11 +14,11 @@ const limits = Limits { holds: 9, holds_per_pump: 4, open_per_pump: 2 }
 const pumps: List<Text> = ["pump-", "pump-a", "pump-ab"]  // Each name begins the next.
 const clock_steps: List<Int> = [1, 899, 900, 86_400]
 
-data Made { id: Int, pump: Text, created_at: Int, has_ended: Bool = false }
+data Made { id: Int, pump: Text, created_at: Int, expires_at: Int, has_ended: Bool = false }
 
 fn recounted_refusal(kept: [Made], pump: Str, now: Int) -> Refusal? {
   own = kept.filter(hold => hold.pump == pump)
-  open = own.count(hold => not hold.has_ended and now < hold.created_at + 900)
+  open = own.count(hold => not hold.has_ended and now < hold.expires_at)
   if open >= limits.open_per_pump { return :too_many_open }
   if own.size >= limits.holds_per_pump or kept.size >= limits.holds { return :full }
   none
@@ -29,7 +29,7 @@ test "the limits on holds and a purge's count agree with a recount" (seed: u64) 
   var rng = random.new(seed), state = State {}, kept = List<Made>()
   fleet.put_driver(edit state, "ann", Settings { daily_ml: 100, daily_fills: 100, blocked: false })
   for step in 0..100 {
-    match rng.below(20) {
+    match rng.below(23) {
       0..=11 => {
         pump = pumps[rng.below(pumps.size)]
         asked = HoldRequest { pump, ref: "r{step}", driver: "ann", ml: 1 }
@@ -42,7 +42,12 @@ test "the limits on holds and a purge's count agree with a recount" (seed: u64) 
 
         expect refusal == recounted_refusal(kept, pump, state.now)
         if refusal is none {
-          kept.push(Made { id: state.last_id, pump, created_at: state.now })
+          kept.push(Made {
+            id: state.last_id,
+            pump,
+            created_at: state.now,
+            expires_at: state.now + 900,
+          })
         }
       }
       12..=13 => if not kept.is_empty() {
@@ -61,6 +66,12 @@ test "the limits on holds and a purge's count agree with a recount" (seed: u64) 
         size_before = kept.size
         kept.retain(hold => hold.created_at >= before_day * 86_400)
         expect fleet.purge(edit state, before_day) == size_before - kept.size
+      }
+      18..=20 => if edit kept.last_where(it => not it.has_ended and state.now < it.expires_at)
+          is some(hold) {
+        state.now = hold.expires_at - 1
+        hold.expires_at = min(state.now + 900, hold.created_at + 3_600)
+        _ = fleet.extend(edit state, hold.pump, hold.id)
       }
       else => sweeper.sweep(edit state, 1)
     }
@@ -88,7 +99,7 @@ test "a week's and a month's volumes are the sums of their days' usage" (seed: u
   for _ in 0..50 {
     (driver, ml) = (drivers[rng.below(2)], 1 + rng.below(2_000_000))
     id = 1 + rng.below(state.last_id + 1)
-    action = rng.below(20)
+    action = rng.below(23)
 
     // A refused call changes nothing, so it's as good a step as any.
     {
@@ -104,6 +115,10 @@ test "a week's and a month's volumes are the sums of their days' usage" (seed: u
           before_day = state.today() + rng.below(2)
           state.now += 91 * 86_400
           _ = fleet.purge(edit state, before_day)
+        }
+        18..=20 => {
+          state.now += 450
+          _ = fleet.extend(edit state, "pump-a", state.last_id)
         }
         else => sweeper.sweep(edit state, 1)
       }

@@ -272,6 +272,14 @@ pub fn Model.cancel(edit self, caller: Str, id: Int) -> Answer {
   ok(@holds[at])
 }
 
+pub fn Model.extend(edit self, caller: Str, id: Int) -> Answer {
+  if not is_pump(caller) { return refuse(403, "forbidden") }
+  at = @position(caller, id) else return refuse(404, "not_found")
+  if @holds[at].state != "open" { return refuse(409, "not_extendable") }
+  @holds[at].expires_at = min(@now + 900, @holds[at].created_at + 3_600)
+  ok(@holds[at])
+}
+
 pub fn Model.purge(edit self, before_day: Int) -> Answer {
   if before_day > @today() - 90 { return refuse(409, "too_recent") }
   removed = @holds.count(hold => hold.day < before_day)
