@@ -5,8 +5,8 @@ import server/scenarios {
   Reply, becomes_true, kill, power_loss, send_sigterm, set_disk_fault, start, stored_rows,
 }
 import ./clients {
-  advance_to_day, ask, cancel, client, outcome, purge, put_budget, put_driver, set_clock, settle,
-  with_server,
+  advance_to_day, ask, cancel, client, extend, outcome, purge, put_budget, put_driver, set_clock,
+  settle, with_server,
 }
 
 with scenarios
@@ -26,6 +26,8 @@ test "every kind of change outlasts a stop, a kill and a power loss" {
     for ref in ["open", "settled", "cancelled"] { _ = ask("pump-a", ref, "ann", 10) }
     _ = settle("pump-a", 3, 7)
     _ = cancel("pump-a", 4)
+    _ = set_clock(91 * 86_400 + 500)
+    expect extend("pump-a", 2).status() == 200
     _ = put_driver("ann", 90, 8)
     _ = put_budget("ann", 70, 80)
     _ = purge(1)
@@ -89,6 +91,19 @@ test "whatever fails, a settlement that's retried counts once" {
   })
 }
 
+test "whatever fails, an extension is wholly there or not at all, and lasts once it's answered" {
+  with_server(() => {
+    _ = (put_driver("ann", 100, 9), ask("pump-a", "r", "ann", 60), set_clock(500))
+    replies = simulate(() => tasks.map_index(2, _ => extend("pump-a", 1)))
+
+    cut_the_power()
+    expect set_clock(900).status() == 200
+    seen = (look("/holds/1").int_at("expires_at"), look("/drivers/ann/usage").int_at("held_ml"))
+    was_answered = replies.any(reply => reply.end is :status(200))
+    expect seen == (1_400, 60) or (seen == (900, 0) and not was_answered)
+  })
+}
+
 test "whatever fails, a budget is wholly set or not at all, and counts a settlement once" {
   with_server(() => {
     _ = (put_driver("ann", 100, 9), put_budget("ann", 80, 90))
@@ -135,15 +150,16 @@ test "a settlement's retry gets its hold while the disk is full" {
 test "no repeat that the spec says changes nothing needs the disk" {
   with_server(() => {
     _ = put_driver("ann", 100, 9)
+    for ref in ["settled", "cancelled", "extended"] { _ = ask("pump-a", ref, "ann", 10) }
     _ = set_clock(5)
-    for ref in ["settled", "cancelled"] { _ = ask("pump-a", ref, "ann", 10) }
-    _ = (settle("pump-a", 1, 7), cancel("pump-a", 2))
+    _ = (settle("pump-a", 1, 7), cancel("pump-a", 2), extend("pump-a", 3))
 
     set_disk_fault(:full)
-    repeat = match each(0..4) {
+    repeat = match each(0..5) {
       0 => set_clock(5)
       1 => ask("pump-a", "settled", "ann", 10)
       2 => cancel(each("admin", "pump-a"), 2)
+      3 => extend("pump-a", 3)
       else => settle("pump-a", 1, 7)
     }
 

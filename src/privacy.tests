@@ -2,7 +2,9 @@
 // Ids run across the service (R8), so that a hold was made at all is no secret.
 import server/scenarios { Reply, anonymous }
 import server/two_worlds
-import ./clients { ask, cancel, client, put_budget, put_driver, settle, with_server }
+import ./clients {
+  ask, cancel, client, extend, put_budget, put_driver, set_clock, settle, with_server,
+}
 
 with scenarios
 
@@ -20,7 +22,9 @@ fn expect_hidden(first: fn() -> Reply, second: fn() -> Reply) {
     outsiders = [client("bo"), client("pump-b"), anonymous()]
     _ = worlds.secretly_either(owner: client("ann"), outsiders, first, second)
     for caller in ["bo", "pump-b"] {
-      for id in [2, 1] { _ = (settle(caller, id, 7), cancel(caller, id)) }
+      for id in [2, 1] {
+        _ = (extend(caller, id), settle(caller, id, 7), cancel(caller, id))
+      }
     }
 
     _ = ask("pump-b", "r2", "bo", 100)
@@ -33,6 +37,18 @@ test "other drivers and pumps can't tell how a hold ended" {
     () => settle("pump-a", ask("pump-a", "r2", "ann", 10).int_at("id"), 7),
     () => cancel("pump-a", ask("pump-a", "r2", "ann", 10).int_at("id")),
   )
+}
+
+fn slow_fill(is_extended: Bool) -> Reply {
+  asked = ask("pump-a", "r2", "ann", 10)
+  _ = set_clock(500)
+  reply = if is_extended { extend("pump-a", 2) } else { asked }
+  _ = set_clock(900)
+  reply
+}
+
+test "other drivers and pumps can't tell whether a hold was extended" {
+  expect_hidden(() => slow_fill(true), () => slow_fill(false))
 }
 
 test "other drivers and pumps can't tell whose a hold is, its ref or its volume" {

@@ -3,8 +3,8 @@
 import tasks
 import server/scenarios
 import ./clients {
-  advance_to_day, ask, cancel, client, outcome, purge, put_budget, put_driver, set_clock, settle,
-  with_server,
+  advance_to_day, ask, cancel, client, extend, outcome, purge, put_budget, put_driver, set_clock,
+  settle, with_server,
 }
 
 with scenarios
@@ -104,6 +104,38 @@ test "a settlement that races with the clock is late exactly if it's dated after
       simulate(only: [], () => tasks.all(() => settle("pump-a", 1, 7), () => set_clock(900)))
     expect (reply.int_at("settled_at"), reply.json_at("late")) is (0, "false") | (900, "true")
     expect client("ann").get("/holds/1").body == reply.body
+  })
+}
+
+test "an extension that races with the clock and another pump never has the fuel held twice" {
+  with_server(() => {
+    _ = (put_driver("ann", 100, 9), ask("pump-a", "r", "ann", 100), set_clock(899))
+    outcomes = simulate(only: [], () => {
+      tasks.all(
+        () => {
+          _ = client("pump-a").get("/holds/1")
+          outcome(extend("pump-a", 1))
+        },
+        () => {
+          _ = set_clock(900)
+          outcome(ask("pump-b", "r", "ann", 100))
+        },
+      )
+    })
+
+    expect outcomes is ("200", "409 daily_volume") | ("409 not_extendable", "201")
+    expect used("held_ml") == 100
+  })
+}
+
+test "an extension that races with a settlement never undoes it" {
+  with_server(() => {
+    _ = (put_driver("ann", 100, 9), ask("pump-a", "r", "ann", 10), set_clock(500))
+    (extended, settled) =
+      simulate(only: [], () => tasks.all(() => extend("pump-a", 1), () => settle("pump-a", 1, 7)))
+    expect (outcome(extended), settled.int_at("expires_at")) is ("200", 1_400)
+      | ("409 not_extendable", 900)
+    expect client("ann").get("/holds/1").body == settled.body and used("settled_ml") == 7
   })
 }
 

@@ -47,8 +47,30 @@ def answers_outlast_a_kill(server, turn):
     return [hold["id"] for _, hold in retried]
 
 
+def extensions_outlast_a_kill(server):
+    admin, pumps = Client("admin"), [Client(name) for name in PUMPS]
+    admin.ok("PUT", "/drivers/slow", caps())
+    holds = [hold for _, hold in together(pumps, [asking("slow", "slow")] * len(pumps))]
+    began = holds[0]["created_at"]
+    admin.ok("PUT", "/clock", {"now": began + 899})
+    for pump, hold in zip(pumps, holds):
+        pump.send("POST", f"/holds/{hold['id']}/extend", "x" * 4096)
+    answered = [pump.receive()[1] for pump in pumps[:8]]
+    server.kill()  # The other extensions are in flight.
+    server.start()
+
+    admin = Client("admin")
+    extended = [{**hold, "expires_at": began + 1799} for hold in holds]
+    stored = [admin.ok("GET", f"/holds/{hold['id']}") for hold in holds]
+    assert answered == extended[:8] == stored[:8]
+    assert all(hold in holds + extended for hold in stored)
+    admin.ok("PUT", "/clock", {"now": began + 900})
+    assert admin.ok("GET", "/drivers/slow/usage")["fills"] == sum(hold in extended for hold in stored)
+
+
 with Server(PUMPS) as server:
     racing_pumps_share_one_allowance(Client("admin"))
     ids = [id for turn in range(1, 9) for id in answers_outlast_a_kill(server, turn)]
     assert sorted(ids) == list(range(301, 301 + 8 * len(PUMPS))), "an id was skipped or reused"
     racing_pumps_share_one_budget(Client("admin"))
+    extensions_outlast_a_kill(server)
