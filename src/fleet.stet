@@ -465,6 +465,21 @@ pub fn cancel(edit state: State, caller: Str, id: HoldId) -> Hold {
 }
 
 pub fn extend(edit state: State, caller: Str, id: HoldId) -> Hold {
+  // R19: Each case has one answer, whatever the driver's caps and the service's limits are.
+  claim match own_hold(old state, caller, id) {
+    none => fails :not_found
+    some(hold) if not allowance.is_open(hold, state.now) => fails :not_extendable
+    some(hold) => succeeds and result == Hold { ..hold, extra_seconds: result.extra_seconds }
+  }
+
+  claim if succeeds and (old state).is_valid() {
+    holds.expiry(result) == min(state.now + 900, result.created_at + 3_600)
+  }
+
+  // The hold in the answer is the one that's stored, and a retry doesn't write it again.
+  claim if succeeds { saves_only(old state, state, id, result) }
+  claim if fails or (old state).holds.row(id) == some(result) { identical(state, old state) }
+
   stored = hold_for(state, caller, id)
   (verdict, extended) = holds.extend(stored, state.now)
   if verdict is :refused(refusal) { fail refusal }

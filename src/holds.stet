@@ -98,10 +98,33 @@ pub fn cancel(hold: Hold) -> (Verdict, Hold) {
 // Gives a fill that isn't finished more time (R19). An expired hold gets none, since its fuel may
 // have been granted again.
 pub fn extend(hold: Hold, now: Time) -> (Verdict, Hold) {
+  claim if hold.outcome is :pending and now < expiry(hold) {
+    result.0 is :accepted and is_extension(hold, result.1, now)
+  } else {
+    result == (:refused(:not_extendable), hold)
+  }
+
   if hold.state_at(now) != :open { return (:refused(:not_extendable), hold) }
   expires_at = min(now + lifetime, hold.created_at + longest_life)
   if expires_at <= hold.expires_at() { return (:accepted, hold) }
   (:accepted, Hold { ..hold, extra_seconds: expires_at - hold.created_at - lifetime })
+}
+
+// R19 in the spec's own numbers. The `max` would matter only if time went back, so `fleet.extend`
+// claims the expiry without it.
+pub spec fn is_extension(was: Hold, hold: Hold, now: Int) -> Bool {
+  hold == Hold { ..was, extra_seconds: hold.extra_seconds }
+    and expiry(hold) == max(expiry(was), min(now + 900, was.created_at + 3_600))
+}
+
+// The harms to rule out: a pump that asks for more time never gets less, never gets back fuel that
+// was freed, and can't tie a driver's fuel up for more than an hour. Its retry gains nothing.
+pub proof fn extending_is_safe(hold: Hold, now: Time) {
+  claim if extend(hold, now) returns (verdict, extended) {
+    hold.expires_at() <= extended.expires_at() <= hold.created_at + 3_600
+      and extended.state_at(now) == hold.state_at(now)
+      and extend(extended, now) == (verdict, extended)
+  }
 }
 
 // The harm to rule out: once a pump has been told that its fuel is recorded, its retry is never

@@ -12,7 +12,7 @@ import ./values { HoldId, Volume }
 // A refusal could give a secret away too, so it's compared as well.
 type Answer = given(Hold) | refused(Refusal)
 
-pub type Call = show | settle(Volume) | cancel
+pub type Call = show | settle(Volume) | cancel | extend
 
 fn answer_to(take state: State, caller: Str, call: Call, id: HoldId) -> Answer {
   hold = {
@@ -21,6 +21,7 @@ fn answer_to(take state: State, caller: Str, call: Call, id: HoldId) -> Answer {
       // allow(lost-edit): only the answer matters here.
       :settle(ml) => fleet.settle(edit state, caller, id, ml)
       :cancel => fleet.cancel(edit state, caller, id)
+      :extend => fleet.extend(edit state, caller, id)
     }
   } catch refusal {
     return :refused(refusal)

@@ -359,8 +359,16 @@ fn cancel(by: ManagerOrPump, request: Request, id: Later<Text>) -> Response {
 }
 
 fn extend(by: Pump, request: Request, id: Later<Text>) -> Response {
+  claim if succeeds { is_from_store(result) }
+
   hold_id = wire.id_in(id)
   save(request, by, (state, pump) => {
+    // This route extends the hold that was named.
+    claim if succeeds and (old state).is_valid() {
+      state.holds.row(hold_id) is some(stored)
+        and holds.expiry(stored) == min(state.now + 900, stored.created_at + 3_600)
+    }
+
     hold = fleet.extend(edit state, pump, hold_id)
     http.json_of(200, hold_reply(hold, state.now))
   })

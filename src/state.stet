@@ -6,7 +6,7 @@ import server/store
 import ./allowance { Settings, Tally }
 import ./budgets { Balance, Budget, Volumes }
 import ./clock { Day, Time }
-import ./holds { Hold }
+import ./holds { Hold, expiry }
 import ./periods { Period }
 import ./values { BudgetVolume, HoldId, Name }
 
@@ -35,7 +35,9 @@ pub fn State.budget_of(self, driver: Str) -> Budget { @budgets.get(driver) else 
 // shows that every change keeps it.
 pub spec fn State.is_valid(self) -> Bool {
   @first_kept_day <= @now / 86_400 and every id: Int {
-    if @holds.row(id) is some(hold) { hold.id == id and id <= @last_id }
+    if @holds.row(id) is some(hold) {
+      hold.id == id and id <= @last_id and expiry(hold) <= @now + 900
+    }
   }
 }
 
