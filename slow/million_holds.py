@@ -28,13 +28,12 @@ def request(turn, slot):
 
 
 def fill(admin, pumps, turns, start):
-    """Gives each pump 32 holds a turn, and lets them expire."""
+    """Gives each pump 32 holds a turn, and lets them expire. The last turn's are left open."""
     clients = [Client(pump) for pump in pumps for _ in range(32)]
     for turn in range(turns):
         admin.ok("PUT", "/clock", {"now": start + 900 * turn})
         answers = together(clients, [request(turn, slot) for _ in pumps for slot in range(32)])
         assert all(status == 201 for status, _ in answers), answers
-    admin.ok("PUT", "/clock", {"now": start + 900 * turns})
 
 
 with Server(PUMPS) as server:
@@ -43,9 +42,16 @@ with Server(PUMPS) as server:
         admin.ok("PUT", f"/drivers/{driver}", caps())
     with timed("100,000 holds of one pump"):
         fill(admin, PUMPS[:1], 3_125, 0)
+    admin.ok("PUT", "/clock", {"now": 900 * 3_125})
     assert Client(PUMPS[0]).call(*request("extra", 0)) == FULL
     with timed("900,000 more"):
         fill(admin, PUMPS[1:10], 3_125, 33 * DAY)
+    last = admin.ok("GET", "/holds/1000000")
+    admin.ok("PUT", "/clock", {"now": last["expires_at"] - 1})
+    with timed("an extension when full, with the largest body"):
+        extended = Client(last["pump"]).ok("POST", "/holds/1000000/extend", "x" * 4096)
+    assert extended == {**last, "expires_at": last["expires_at"] + 899}
+    admin.ok("PUT", "/clock", {"now": last["expires_at"]})
     with open(f"/proc/{server.process.pid}/status") as status:
         print(*[line.strip() for line in status if line.startswith("VmHWM")])
 
@@ -53,6 +59,7 @@ with Server(PUMPS) as server:
     with timed("restart"):
         server.start()
     admin, first, spare = Client("admin"), Client(PUMPS[0]), Client(PUMPS[10])
+    assert admin.ok("GET", "/holds/1000000") == extended
     with timed("five calls when full"):
         assert spare.call(*request("extra", 0)) == FULL
         status, repeated = first.call(*request(0, 0))
