@@ -71,6 +71,7 @@ fn State.counted_holds(self, driver: Str, day: Day) -> Map<Int, Hold> {
     if @holds.row(id) is some(hold) and counts_until(hold) is some(key) {
       prove now < key <= last
       prove @holds.rows_with(it => it.counted, (hold.driver, key)).has(id)
+      prove walk.rows_left().has(id) by { cases hold.outcome }
     }
   }
 
