@@ -1,6 +1,6 @@
 # Fuel card authorization service
 
-An HTTP service that caps the fuel that each driver of a fleet takes in a day, a week and a month. A pump asks for a hold before it dispenses, and then settles the actual volume. SPEC.md has the API, and NOTES.md the choices made where it's silent.
+An HTTP service that caps the fuel that each driver of a fleet takes in a day, a week and a month. A pump asks for a hold before it dispenses, extends it if the fill is slow, and then settles the actual volume. SPEC.md has the API, and NOTES.md the choices made where it's silent.
 
 ## Running it
 Build it with `stet build`, which writes tmp/main, or for production with `stet release`. Then:
@@ -8,23 +8,26 @@ Build it with `stet build`, which writes tmp/main, or for production with `stet 
     export TOKENS=admin:[REDACTED],pump-a:[REDACTED]
     PORT=8080 DATA=data tmp/main
 
-In another terminal, give Ann a cap, ask for a hold and settle it:
+In another terminal, give Ann a cap, ask for a hold, extend it and settle it:
 
     admin='authorization: Bearer [REDACTED]'
     pump='authorization: Bearer [REDACTED]'
     curl -H "$admin" -X PUT 127.0.0.1:8080/drivers/ann -d '{"daily_ml":100000,"daily_fills":3,"blocked":false}'
     curl -H "$pump" 127.0.0.1:8080/holds -d '{"ref":"a1","driver":"ann","ml":60000}'
+    curl -H "$pump" -X POST 127.0.0.1:8080/holds/1/extend
     curl -H "$pump" 127.0.0.1:8080/holds/1/settle -d '{"ml":55000}'
     curl -H "$admin" 127.0.0.1:8080/drivers/ann/usage
 
-Then give her a weekly budget and no monthly one, and see where the fleet stands:
+An extension gives a hold 15 minutes from the service's present time, up to an hour in all. The pump has to ask before the hold expires.
+
+Then give Ann a weekly budget and no monthly one, and see where the fleet stands:
 
     curl -H "$admin" -X PUT 127.0.0.1:8080/drivers/ann/budget -d '{"weekly_ml":140000,"monthly_ml":null}'
     curl -H "$admin" 127.0.0.1:8080/budgets
 
-It listens on 127.0.0.1 alone, so put a proxy with TLS in front of it for real pumps. With a million holds of the longest names it took 560 MB of memory, and 4 seconds to restart. Each day on which a driver has a settled hold takes about 130 bytes more. Allow it twice that memory.
+It listens on 127.0.0.1 alone, so put a proxy with TLS in front of it for real pumps. With a million holds of the longest names it took 560 MB of memory, and 4 to 5 seconds to restart. Each day on which a driver has a settled hold takes about 130 bytes more. Allow it twice that memory.
 
-Data from before budgets opens as it is. Once a budget has been set, a release from before them refuses the data.
+Data from before budgets or extensions opens as it is. Once a budget has been set or a hold extended, a release from before that feature refuses the data.
 
 ## What's proved
 All that's said of stored data assumes that the library's store and its indexes work as they say. The proofs are about calls that don't panic.
@@ -34,9 +37,10 @@ A period's settled volume comes from a total that an index keeps for each driver
 ### Of every change, whichever route makes it
 - **Caps.** A new hold's driver exists and isn't blocked. A recount of all stored holds, with the new one, is within both of that day's caps.
 - **Budgets.†** Such a recount is within the caps of that week and that month too.
-- **Holds.** A new hold is open, is dated now and has an id that was never used. It then changes only by being settled or cancelled, once. A settlement is dated now, and is late exactly when the hold had expired.
+- **Holds.** A new hold is open, is dated now, expires in 900 seconds and has an id that was never used. It then changes only by being extended, settled or cancelled, and never again once it's settled or cancelled. A settlement is dated now, and is late exactly when the hold had expired.
+- **Extensions.** A hold's expiry moves only while it's open, so an expired hold never opens again. It never moves earlier, nor more than an hour past the hold's creation, and nothing else in the hold changes with it.
 - **What stays.** The time never goes back, and no driver is deleted. No purge is undone or reaches the last 90 days, and only a purged hold is deleted.
-- **Who.** Only the manager sets the time, a driver or a budget, or purges. Only its own pump makes or settles a hold, and only that pump or the manager cancels it. That a token gives the right name is only tested.
+- **Who.** Only the manager sets the time, a driver or a budget, or purges. Only its own pump makes, extends or settles a hold, and only that pump or the manager cancels it. That a token gives the right name is only tested.
 
 All but the caps and the budgets are also checked at run time, at every change. That no pump has a ref twice is checked then too, by the store.
 
@@ -48,10 +52,11 @@ These are about the function that a route calls. Reading the request, passing on
 - **Where a driver stands.†** A week's and a month's volumes are the sums of their days' usage, with purged days left out. Each period is set against the driver's present cap, and it and the outer `available_ml` are as R17 says.
 - **Asking for a hold.** A repeat gets the stored hold or `ref_conflict`. Any other request gets R7's first refusal, or else R8's hold, which is stored as it's answered (†, for a driver with a budget). A repeat or a refusal changes nothing. The server passes the spec's limits, but the counts behind `too_many_open` and `full` are only tested.
 - **Settling (P3) and cancelling.** Each gets exactly the answer of R9 to R11, whatever the caps and limits. The hold in the answer is the one that's stored, and nothing else changes. A retry of either is accepted and writes nothing.
+- **Extending.** An open hold gets exactly R19's expiry, whatever the caps and limits, and any other gets `not_extendable`. The hold in the answer is the one that's stored, and nothing else changes. A call that gives the same expiry writes nothing.
 - **Lists.** A page has only that driver's stored holds of that day above `after`, in rising order, and at most 100. It skips none, and has a `next` exactly when more match. The same goes for a page of budgets and the drivers above its `after`, and each entry is what that driver's own call gives.
 - **The clock, drivers, budgets and purges.** Each is accepted exactly when the spec says, and has the effect or gets the refusal that it says. A sweep changes no hold that isn't purged. That it removes the others is only tested, and so is a purge's `removed`.
-- **Privacy.** A hold that isn't purged is found exactly when it's the caller's own or the caller is the manager. Adding, changing or removing someone else's makes no difference to showing, settling or cancelling any hold, or to a driver's usage. The check for reading a driver admits just the manager and that driver. That the four routes use this check is only tested, and so is that only the manager lists the budgets. Nothing is said of timing, or of what the spec itself gives away: ids show how many holds were made, and a pump that asks learns what a driver has left.
-- **Routes.** Asking, settling and cancelling answer with success only if the store accepted a change after which the pump has that hold, it's settled with that volume, or it's cancelled. That this then survives a crash is only tested. `GET /holds/{id}` looks for the hold as the real caller.
+- **Privacy.** A hold that isn't purged is found exactly when it's the caller's own or the caller is the manager. Adding, changing or removing someone else's makes no difference to showing, extending, settling or cancelling any hold, or to a driver's usage. The check for reading a driver admits just the manager and that driver. That the four routes use this check is only tested, and so is that only the manager lists the budgets. Nothing is said of timing, or of what the spec itself gives away: ids show how many holds were made, and a pump that asks learns what a driver has left.
+- **Routes.** Asking, extending, settling and cancelling answer with success only if the store accepted a change after which the pump has that hold, it has R19's expiry, it's settled with that volume, or it's cancelled. That this then survives a crash is only tested. `GET /holds/{id}` looks for the hold as the real caller.
 
 ## What's only tested
 - Calls made at once (P4), in src/races.tests, and kills, power losses and a failing disk (P5), in src/crashes.tests. test/races_and_kills.py tries races and kills on the built program.
