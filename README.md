@@ -35,8 +35,8 @@ All that's said of stored data assumes that the library's store and its indexes 
 A period's settled volume comes from a total that an index keeps for each driver's day. That those totals are right is only tested, and what's marked † takes it for granted. Which days make up a month is only tested too, for every day in range. A week's days are proved.
 
 ### Of every change, whichever route makes it
-- **Caps.** A new hold's driver exists and isn't blocked. A recount of all stored holds, with the new one, is within both of that day's caps.
-- **Budgets.†** Such a recount is within the caps of that week and that month too.
+- **Caps.** A new hold's driver exists and isn't blocked. When the hold is made, the driver's fuel and fills, with it counted, are within that day's caps. A settlement that's late or larger than its grant can still pass a cap or a budget.
+- **Budgets.†** When a hold is made, the driver's fuel is within that week's and that month's caps too.
 - **Holds.** A new hold is open, is dated now, expires in 900 seconds and has an id that was never used. It then changes only by being extended, settled or cancelled, and never again once it's settled or cancelled. A settlement is dated now, and is late exactly when the hold had expired.
 - **Extensions.** A hold's expiry moves only while it's open, so an expired hold never opens again. It never moves earlier, nor more than an hour past the hold's creation, and nothing else in the hold changes with it.
 - **What stays.** The time never goes back, and no driver is deleted. No purge is undone or reaches the last 90 days, and only a purged hold is deleted.
@@ -45,24 +45,24 @@ A period's settled volume comes from a total that an index keeps for each driver
 All but the caps and the budgets are also checked at run time, at every change. That no pump has a ref twice is checked then too, by the store.
 
 ### Of each call
-These are about the function that a route calls. Reading the request, passing on its values and writing the JSON are only tested, except as said under Routes.
+These are about the function that a route calls. Reading the request and writing the JSON are only tested. So is passing the right caller and values to that function, except as said under Routes.
 
-- **Grants (P1) and tallies (P2)** are as the spec promises.
-- **Usage.** The settled volume, held volume and fills are R5's sums and count over all of that driver's stored holds of the day, or 0 if it's purged. From those and a cap, `available_ml` and `over_ml` are worked out as R5 says.
+- **Grants (P1).** The day's caps grant as much of what's asked as they leave. They refuse exactly when the driver is blocked, or has no fill or fuel left.
+- **Usage (P2).** The settled volume, held volume and fills add up all of that driver's holds of the day, or are 0 if it's purged. No hold counts as both settled and held. `available_ml` and `over_ml` are how far the two volumes together are under or over the cap.
 - **Where a driver stands.†** A week's and a month's volumes are the sums of their days' usage, with purged days left out. Each period is set against the driver's present cap, and it and the outer `available_ml` are as R17 says.
-- **Asking for a hold.** A repeat gets the stored hold or `ref_conflict`. Any other request gets R7's first refusal, or else R8's hold, which is stored as it's answered (†, for a driver with a budget). A repeat or a refusal changes nothing. The server passes the spec's limits, but the counts behind `too_many_open` and `full` are only tested.
+- **Asking for a hold.** A repeat gets the stored hold or `ref_conflict`. Any other request gets R7's first refusal, or else R8's hold, which is stored as it's answered (†, for a driver with a budget). A repeat or a refusal changes nothing. But that `too_many_open` and `full` are given just when a limit is reached, and in that order, is only tested.
 - **Settling (P3) and cancelling.** Each gets exactly the answer of R9 to R11, whatever the caps and limits. The hold in the answer is the one that's stored, and nothing else changes. A retry of either is accepted and writes nothing.
-- **Extending.** An open hold gets exactly R19's expiry, whatever the caps and limits, and any other gets `not_extendable`. The hold in the answer is the one that's stored, and nothing else changes. A call that gives the same expiry writes nothing.
+- **Extending.** Whatever the caps and limits, an open hold is set to expire 15 minutes from now, or an hour from its creation if that's earlier. Any other gets `not_extendable`. The hold in the answer is the one that's stored, and nothing else changes. A call that gives the same expiry writes nothing.
 - **Lists.** A page has only that driver's stored holds of that day above `after`, in rising order, and at most 100. It skips none, and has a `next` exactly when more match. The same goes for a page of budgets and the drivers above its `after`, and each entry is what that driver's own call gives.
-- **The clock, drivers, budgets and purges.** Each is accepted exactly when the spec says, and has the effect or gets the refusal that it says. A sweep changes no hold that isn't purged. That it removes the others is only tested, and so is a purge's `removed`.
-- **Privacy.** A hold that isn't purged is found exactly when it's the caller's own or the caller is the manager. Adding, changing or removing someone else's makes no difference to showing, extending, settling or cancelling any hold, or to a driver's usage. The check for reading a driver admits just the manager and that driver. That the four routes use this check is only tested, and so is that only the manager lists the budgets. Nothing is said of timing, or of what the spec itself gives away: ids show how many holds were made, and a pump that asks learns what a driver has left.
-- **Routes.** Asking, extending, settling and cancelling answer with success only if the store accepted a change after which the pump has that hold, it has R19's expiry, it's settled with that volume, or it's cancelled. That this then survives a crash is only tested. `GET /holds/{id}` looks for the hold as the real caller.
+- **The clock, drivers, budgets and purges.** Each is accepted exactly when the spec says, and has the effect or gets the refusal that it says. The cleanup after a purge changes no hold that isn't purged. That it deletes the purged ones is only tested, and so is a purge's `removed`.
+- **Privacy.** A hold that isn't purged is found exactly when it's the caller's own or the caller is the manager. Adding, changing or removing someone else's makes no difference to showing, extending, settling or cancelling any hold, or to a driver's usage. The check for reading a driver admits just the manager and that driver. That the routes which show a hold or a driver's data use these checks is only tested, and so is that only the manager lists the budgets. Nothing is said of timing, or of what the spec itself gives away: ids show how many holds were made, and a pump that asks learns what a driver has left.
+- **Routes.** Asking for a hold succeeds only once the store has that hold. Likewise, extending, settling and cancelling succeed only once it has the new expiry, the settled volume or the cancellation. That this then survives a crash is only tested. `GET /holds/{id}` never looks a hold up in another caller's name.
 
 ## What's only tested
 - Calls made at once (P4), in src/races.tests, and kills, power losses and a failing disk (P5), in src/crashes.tests. test/races_and_kills.py tries races and kills on the built program.
 - Agreement with a plain model over random calls (P6), in src/agreement.tests.
 - That outsiders get the same bytes from the server with and without a secret, in src/privacy.tests.
-- That a purge makes room when memory is full, in test/full_memory.py.
+- That a purge makes room when memory is full, in test/full_memory.py. REVIEWS.md has a case in which it doesn't.
 - The statuses, words and order of refusals over HTTP, in src/failures.tests, and what a proxy's or a browser's headers do to an answer, in src/headers.tests.
 - The index's totals of settled fuel. src/counts.tests compares weeks and months with their days' usage over random calls, and src/periods.tests compares every day's week and month with a plain calendar.
 - That a busy month holds up no pump, in slow/busy_month.py, which is run as below. With 288,000 fills in the driver's month, a hold took under 1 ms, and a page of 100 busy drivers' budgets took 12 ms.
