@@ -35,3 +35,26 @@ The first five are as SPEC.md or NOTES.md says, but could hurt a user. I saw eac
 - Strangers and each role, the order of refusals, and odd ids, numbers, JSON, queries, headers and body sizes.
 - A second server on one folder, a flipped bit in the journal, and an older release on extended holds are each refused. A linked data folder works.
 - The largest sizes, by test/limits.py and both scripts in slow/. Times and memory were about as README.md says.
+
+## 2027-01-07, a second look at the same code (36c0a2b)
+No new bug. The one above is still open, since the code hasn't changed, and I didn't try it again.
+
+### For the owner to decide
+These are in addition to the list above. Each is as SPEC.md or NOTES.md says, but could hurt a user, and I saw each of them.
+- **A busy fleet can fill the service before it may purge.** I gave 10,000 drivers two settled fills a day, which made 1,000,000 holds in 50 days. New holds were then refused, and every purge that would remove one got `too_recent`, until 41 days later. So the limits allow only about 11,000 holds a day for the fleet, and 1,100 for a pump, cancelled ones included. Nothing tells the manager how near the limit is.
+- **A wrong time is final after the first step too.** At 1799000000, `PUT /clock` with 1801000000 was accepted, which is 23 days ahead. The true time then got `clock_backward`, even 20 days on. Until it catches up, no hold expires and no new day begins, so a driver who had taken one day's fuel still got `daily_volume`.
+- **Any pump can use up any driver's fuel, without settling anything.** One pump asked for 2,000,000 ml for a driver whose cap was 100,000. The grant told it what the driver had left, and another pump then got `daily_volume`.
+- **When memory is full, a driver can't be given a first budget.** That got 507 at `STET_MEMORY=64M`, although SPEC.md's own limits never block a change to an existing driver. Blocking the driver still worked.
+
+### Tried, and found right
+All of these were on the built program, except where it says simulated.
+- A purge of 518,100 of 600,000 holds, followed by 24 kills and stops, many of them during its cleanup, while ten pumps used the freed refs again. All 31,896 new holds and every unpurged one were kept, and the weeks' and the month's totals matched my own sums.
+- The list of budgets for 10,000 drivers with nearly a million settled holds. Reading all its pages took 0.6 s, and each driver's week was right.
+- 160,000 reads on other connections straight after a write, of which none was stale. Pipelined calls ran in order, and 300 pages of budgets each showed one moment while caps were changing.
+- Floods by a stranger, a driver, a pump and the manager, and 900 stalled bodies. Another pump's hold and cancellation together took under 20 ms. A driver with 600 connections got some 503s itself.
+- Full memory at 64M and 160M, with most holds settled at once. Settlements, cancellations and the clock still worked, as did extensions and repeats at 64M. It restarted within the same limit, and a purge of two days then made room. With far too low a limit it refuses to start, and loses nothing.
+- Writes that fail at a limit on the file's size, no free file descriptors, and a log that nobody reads. No answered hold was lost, and writes went on by themselves once the size limit was lifted. I couldn't try a disk that was really full.
+- Each data file removed or emptied in turn. It either refused to start or still had the latest hold.
+- Chunked bodies, `Expect`, HTTP/1.0, half-closed connections, a request hidden in another's body, 30 odd headers, deep or escaped JSON, and drivers named `null` or `-`.
+- A TOKENS with stray spaces or an empty name is refused. One pump may have two tokens.
+- Purged holds' bytes left the disk about a minute after a restart, and within 24 simulated hours without one.
