@@ -8,6 +8,7 @@ import time
 
 PORT = int(os.environ["PORT"])
 DAY = 86_400
+NO_MEMORY = (507, {"error": "memory"})
 
 
 def token_of(name):
@@ -102,3 +103,12 @@ def caps(daily_ml=10_000_000, daily_fills=100):
 
 def asking(ref, driver, ml=1):
     return "POST", "/holds", {"ref": ref, "driver": driver, "ml": ml}
+
+
+def soon_granted(pump, call):
+    """Repeats a request while it's refused for memory, and returns the hold, which has to come in 5 s."""
+    deadline = time.monotonic() + 5
+    while (answer := pump.call(*call)) == NO_MEMORY and time.monotonic() < deadline:
+        time.sleep(0.02)
+    assert answer[0] == 201, answer
+    return answer[1]
