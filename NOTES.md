@@ -15,6 +15,8 @@
 9. Only the manager sets a budget, and only the manager and that driver read it.
 10. An extension changes nothing but that hold's `expires_at`, which never moves earlier, nor more than an hour past `created_at`.
 11. Only a hold's own pump extends it.
+12. Full memory never stops a repeat, a settlement, a cancellation, an extension, a read, the clock, a purge or a change to an existing driver.
+13. A purge makes room for new holds within moments, without a restart.
 
 ## Other rules that a user would notice
 - It listens on 127.0.0.1 alone, so pumps on other machines need a proxy.
@@ -30,6 +32,7 @@
 - The limit on a body applies to every route, even one that ignores its body. Its content type isn't checked, except for another site's page, as above.
 - A driver may have any valid name, even `admin` or `pump-a`. That gives the caller of that name no further rights.
 - Until day 90, every purge is `too_recent`.
-- A purge takes effect at once. Its holds' memory is freed over the following moments, and their bytes leave the disk within a day. If memory was full, new holds get 507 until then. With a limit under 32 MB, it may take a restart.
+- A purge takes effect at once. Its holds' memory is freed over the following moments, and their bytes leave the disk within a day. If memory was full, new holds get 507 until enough has been freed.
+- Full memory is worked out from what's stored, and not measured. A hold counts for the same in every state, and for more with longer names, so a purge of one hold with short names may not make room for one with long names. Rules 12 and 13 aren't promised for a limit under 32 MB.
 - A call is served whatever its Host header names, unless HOSTS is set to the server's names. Then any other name with a dot gets 421 `other_host`, even with a valid token. An IP address or a name with no dot is always served. At startup the log warns that any host is accepted, which is safe while every route needs a token and no proxy adds one.
-- The server library refuses some calls with statuses and words of its own, in the same form of body. Examples are broken HTTP, a path over 4,096 bytes (414), a slow client (408), a `stet-owner` header that names someone else (412), overload (503) and a full disk or memory (507). After a 5xx a change may have been saved, so send it again.
+- The server library refuses some calls with statuses and words of its own, in the same form of body. Examples are broken HTTP, a path over 4,096 bytes (414), a slow client (408), a `stet-owner` header that names someone else (412), overload (503) and a full disk (507). After a 5xx a change may have been saved, so send it again.

@@ -1,10 +1,11 @@
 // The counts behind `too_many_open`, `full` and `removed` have no proof, so they're compared with a
 // recount of a list. So are the settled totals that the store's index keeps, which the claims about
-// budgets take for granted. The limits are small, and the sweep lags, so that purged rows are
-// still there.
+// budgets take for granted, and the memory that's charged. The limits are small, and the sweep
+// lags, so that purged rows are still there.
 import random
 import ./allowance { Settings }
 import ./fleet { HoldRequest, Limits }
+import ./memory
 import ./periods { Period }
 import ./refusal { Refusal }
 import ./state { State }
@@ -75,6 +76,10 @@ test "the limits on holds and a purge's count agree with a recount" (seed: u64) 
       }
       else => sweeper.sweep(edit state, 1)
     }
+
+    rows = state.holds.all().values()
+    holds_bytes = rows.sum(hold => memory.hold_bytes(hold.pump, hold.ref, hold.driver))
+    expect state.charged_bytes() == memory.driver_bytes + holds_bytes
   }
 }
 

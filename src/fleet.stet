@@ -1,8 +1,10 @@
 // What each call does to the stored data. Nothing here knows about HTTP.
+import system
 import ./allowance { Decision, Settings }
 import ./budgets { Balance, Budget }
 import ./clock { Day, Time }
 import ./holds { Hold, Settlement }
+import ./memory
 import ./periods { Period }
 import ./refusal { Refusal }
 import ./roles
@@ -15,6 +17,7 @@ pub data Limits {
   holds: Int = 1_000_000,
   holds_per_pump: Int = 100_000,
   open_per_pump: Int = 32,
+  bytes: Int = system.no_limit,  // as memory.stet charges them
 }
 
 pub fn set_clock(edit state: State, now: Time) {
@@ -35,17 +38,32 @@ pub fn settings_of(state: State, driver: Str) -> Settings {
 
 // Creates the driver, or replaces its settings (R2).
 pub fn put_driver(edit state: State, name: Name, settings: Settings, limits: Limits = Limits {}) {
-  claim succeeds
-    == ((old state).drivers.row(name) is not none or (old state).drivers.size() < limits.drivers)
-  claim succeeds or fails :full
+  claim if (old state).drivers.row(name) is not none {
+    succeeds
+  } else if (old state).drivers.size() >= limits.drivers {
+    fails :full
+  } else if fits(old state, memory.driver_bytes, limits) {
+    succeeds
+  } else {
+    fails :memory
+  }
+
   claim if succeeds {
     state.drivers.row(name) == some(settings)
       and state.drivers.differs_only_at((old state).drivers, name)
       and identical(state, State { ..old state, drivers: state.drivers })
   }
 
-  if not state.drivers.has(name) and state.drivers.size() >= limits.drivers { fail Refusal.full }
+  if not state.drivers.has(name) {
+    if state.drivers.size() >= limits.drivers { fail Refusal.full }
+    if not fits(state, memory.driver_bytes, limits) { fail Refusal.memory }
+  }
+
   state.drivers.put(name, settings)
+}
+
+fn fits(state: State, bytes: Size, limits: Limits) -> Bool {
+  state.charged_bytes() + bytes <= limits.bytes
 }
 
 // Replaces the driver's budget (R16).
@@ -261,7 +279,7 @@ pub fn request_hold(edit state: State, asked: HoldRequest, limits: Limits = Limi
   settings = settings_of(state, driver)
   day_ml = granted(allowance.grant(settings, state.usage(driver, state.today()), ml))
   granted_ml = granted(grant_of_budget(state, driver, day_ml))
-  if lack_of_room(state, pump, limits) is some(refusal) { fail refusal }
+  if lack_of_room(state, asked, limits) is some(refusal) { fail refusal }
   state.last_id += 1
   hold = Hold {
     id: state.last_id,
@@ -313,7 +331,7 @@ spec fn has_ref(state: State, id: Int, asked: HoldRequest) -> Bool {
   kept_hold(state, id) is some(hold) and hold.pump == asked.pump and hold.ref == asked.ref
 }
 
-// R7 in the spec's own words, apart from its last two reasons, whose counts are only tested.
+// R7 in the spec's own words, apart from its last three reasons, whose counts are only tested.
 spec fn due_refusal(state: State, asked: HoldRequest, limits: Limits) -> Refusal? {
   settings = state.drivers.row(asked.driver) else return :not_found
   if settings.blocked { return :blocked }
@@ -322,7 +340,7 @@ spec fn due_refusal(state: State, asked: HoldRequest, limits: Limits) -> Refusal
   today = state.today()
   if left_in_week(state, asked.driver, today) is some(ml) and ml <= 0 { return :weekly_volume }
   if left_in_month(state, asked.driver, today) is some(ml) and ml <= 0 { return :monthly_volume }
-  lack_of_room(state, asked.pump, limits)
+  lack_of_room(state, asked, limits)
 }
 
 spec fn left_today(state: State, driver: Str) -> Int {
@@ -364,15 +382,17 @@ spec fn is_due(state: State, asked: HoldRequest, hold: Hold) -> Bool {
     and hold.outcome is :pending
 }
 
-fn lack_of_room(state: State, pump: Str, limits: Limits) -> Refusal? {
-  claim result is none | some(:too_many_open) | some(:full)
+fn lack_of_room(state: State, asked: HoldRequest, limits: Limits) -> Refusal? {
+  claim result is none | some(:too_many_open) | some(:full) | some(:memory)
 
+  HoldRequest { pump, ref, driver, .. } = asked
   open = state.holds.all_by(it => it.pending).under(pump).after((pump, state.now)).count()
   if open >= limits.open_per_pump { return :too_many_open }
 
   of_pump =
     state.holds.all_by(it => it.pump_day).under(pump).from((pump, state.first_kept_day)).count()
   if of_pump >= limits.holds_per_pump or stored_holds(state) >= limits.holds { return :full }
+  if not fits(state, memory.hold_bytes(pump, ref, driver), limits) { return :memory }
   none
 }
 

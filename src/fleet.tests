@@ -1,3 +1,5 @@
+import ./sweeper
+
 const usual = Settings { daily_ml: 100_000, daily_fills: 3, blocked: false }
 
 test "at the limit on drivers, a new one is refused and an old one can still be changed" {
@@ -50,6 +52,62 @@ test "a purge makes room at once" {
   expect purge(edit state, 1) == 1
   expect ask(edit state, "pump-a", each("1", "2"), limits) is :created(Hold { id: 2, .. })
   expect ask(edit state, "pump-a", "3", limits) fails :full
+}
+
+// Room for Ann, and for this many of pump-a's holds whose refs have one character.
+fn room_for(holds: Int) -> Limits {
+  Limits { bytes: memory.driver_bytes + holds * memory.hold_bytes("pump-a", "1", "ann") }
+}
+
+test "full memory refuses a new hold or driver, however the stored holds end" {
+  limits = room_for(2)
+  var state = State {}
+  put_driver(edit state, "ann", roomy, limits)
+  _ = ask(edit state, "pump-a", "1", limits)
+  expect ask(edit state, "pump-a", "22", limits) fails :memory
+  expect ask(edit state, "pump-a", "2", limits) is :created(Hold { id: 2, .. })
+
+  set_clock(edit state, 1)
+  _ = match each(0..3) {
+    0 => settle(edit state, "pump-a", 1, 5)
+    1 => cancel(edit state, "pump-a", 1)
+    else => extend(edit state, "pump-a", 1)
+  }
+
+  put_driver(edit state, "ann", usual, limits)
+  put_budget(edit state, "ann", Budget { weekly_ml: 100 })
+  expect state.charged_bytes() == limits.bytes
+  expect ask(edit state, "pump-a", "1", limits) is :repeated(Hold { id: 1, .. })
+  expect ask(edit state, "pump-a", "3", limits) fails :memory
+  expect put_driver(edit state, "bo", usual, limits) fails :memory
+}
+
+test "the spec's refusals come before the one for memory" {
+  limits = room_for(1)
+  var state = State {}
+  put_driver(edit state, "ann", roomy, limits)
+  _ = ask(edit state, "pump-a", "1", limits)
+  expect ask(edit state, "pump-a", "2", Limits { ..limits, open_per_pump: 1 }) fails :too_many_open
+  expect ask(edit state, "pump-a", "2", Limits { ..limits, holds: 1 }) fails :full
+  expect put_driver(edit state, "bo", usual, Limits { ..limits, drivers: 1 }) fails :full
+
+  put_driver(edit state, "ann", Settings { ..roomy, blocked: true }, limits)
+  expect ask(edit state, "pump-a", "2", limits) fails :blocked
+}
+
+test "each purged hold that's swept makes room in memory for another" {
+  limits = room_for(2)
+  var state = State {}
+  put_driver(edit state, "ann", roomy, limits)
+  for ref in ["1", "2"] { _ = ask(edit state, "pump-a", ref, limits) }
+  set_clock(edit state, 91 * 86_400)
+  expect purge(edit state, 1) == 2
+
+  for ref in ["3", "4"] {
+    expect ask(edit state, "pump-a", ref, limits) fails :memory
+    sweeper.sweep(edit state, 1)
+    expect ask(edit state, "pump-a", ref, limits) is :created(_)
+  }
 }
 
 // Stores cancelled holds without asking for them, which is much quicker.

@@ -23,6 +23,7 @@ pub table Refusal    | status: u16 {
   cancelled          | 409
   not_extendable     | 409
   too_recent         | 409
+  memory             | 507
 }
 
 pub fn Refusal.as_error(self) -> error.Error { error.new(@status, code: "{self}") }

@@ -1,5 +1,6 @@
 // The routes. Each reads its request, calls fleet.stet and words the answer.
 import json { Json }
+import runtime
 import server/http { Later, Request, Response, SignedIn }
 import server/rules
 import server/saved_state
@@ -8,8 +9,9 @@ import ./allowance { Settings }
 import ./budgets { Balance, Budget }
 import ./callers { Manager, ManagerOrPump, ManagerOrThatDriver, Pump, Writer }
 import ./clock { Day, Time }
-import ./fleet { HoldRequest, Standing }
+import ./fleet { HoldRequest, Limits, Standing }
 import ./holds { Hold, HoldState }
+import ./memory
 import ./refusal { Refusal }
 import ./state { State, database }
 import ./values { DailyFills, DailyVolume, Name, Volume }
@@ -60,6 +62,12 @@ spec fn is_from_store(answer: Response) -> Bool {
   last saved_state.Database.write returned saved and identical(saved, answer)
 }
 
+// The spec's limits, and the room that the process's memory limit leaves.
+fn current_limits() -> Limits {
+  limit = runtime.read(:memory_limit) else return Limits {}
+  Limits { bytes: memory.room_under(limit) }
+}
+
 // Answers from the data as it was at one moment.
 inline fn look_up<T: Copy + Owned>(request: Request, find: pure fn(State) -> T fails Refusal) -> T {
   database.read(request, state => find(state) catch refusal { fail refusal.as_error() })
@@ -98,8 +106,9 @@ fn put_driver(by: Manager, request: Request, name: Later<Text>, sent: SettingsSe
     blocked: sent.blocked,
   }
 
+  limits = current_limits()
   save(request, by, (state, _) => {
-    fleet.put_driver(edit state, driver, settings)
+    fleet.put_driver(edit state, driver, settings, limits)
     http.json_of(200, driver_reply(driver, settings))
   })
 }
@@ -298,6 +307,7 @@ fn request_hold(by: Pump, request: Request, sent: HoldSent) -> Response {
   claim if succeeds { is_from_store(result) }
 
   ml = valid(Volume.of(integer(sent.ml)))
+  limits = current_limits()
   save(request, by, (state, pump) => {
     // After a success, the pump has a hold with the ref, driver and volume that were sent.
     claim if succeeds and (old state).is_valid() {
@@ -311,7 +321,7 @@ fn request_hold(by: Pump, request: Request, sent: HoldSent) -> Response {
     }
 
     asked = HoldRequest { pump, ref: sent.ref, driver: sent.driver, ml }
-    match fleet.request_hold(edit state, asked) {
+    match fleet.request_hold(edit state, asked, limits) {
       :created(hold) => http.json_of(201, hold_reply(hold, state.now))
       :repeated(hold) => http.json_of(200, hold_reply(hold, state.now))
     }

@@ -7,6 +7,7 @@ import ./allowance { Settings, Tally }
 import ./budgets { Balance, Budget, Volumes }
 import ./clock { Day, Time }
 import ./holds { Hold, expiry }
+import ./memory
 import ./periods { Period }
 import ./values { BudgetVolume, HoldId, Name }
 
@@ -30,6 +31,11 @@ pub fn State.today(self) -> Day { clock.day_of(@now) }
 pub fn State.is_purged(self, day: Day) -> Bool { day < @first_kept_day }
 
 pub fn State.budget_of(self, driver: Str) -> Budget { @budgets.get(driver) else Budget {} }
+
+// The memory that the drivers and holds may come to take. A purged hold counts until it's swept.
+pub fn State.charged_bytes(self) -> Int {
+  @drivers.size() * memory.driver_bytes + @holds.sum_by(it => it.charged, 0)
+}
 
 // What claims may take for granted of the stored data. It holds at the start, and `rules`
 // shows that every change keeps it.
@@ -58,6 +64,9 @@ pub data HoldIndexes {
   // (driver, its day and the time at which it stops counting), so that a tally needn't read the
   // day's expired and cancelled holds.
   counted: store.Index<(Text, Int)>,
+
+  // Every hold has the key 0, whose total is what they're charged for memory.
+  charged: store.Index<Int>,
 }
 
 const never_expires = (1 << 32) - 1  // later than any time or expiry
@@ -83,6 +92,7 @@ HoldIndexes is store.Indexes<Int, Hold> {
     @driver_day.add_amount((hold.driver, hold.day()), hold.settlement()?.ml else 0)
     if hold.outcome is :pending { @pending.add((hold.pump, hold.expires_at())) }
     if counts_until(hold) is some(key) { @counted.add((hold.driver, key)) }
+    @charged.add_amount(0, memory.hold_bytes(hold.pump, hold.ref, hold.driver))
   }
 }
 

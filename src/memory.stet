@@ -1,0 +1,22 @@
+// How much the service may store under a memory limit.
+//
+// A hold grows after it's granted, and so does a driver who gets a budget. Neither may be refused
+// then, so each is charged from the start for all that it may come to take. Memory isn't measured,
+// because what's in use says nothing of that growth, and falls late or not at all after a purge.
+//
+// The numbers come from the built program, and slow/many_fleets.py tries them.
+
+// With the longest name and a budget.
+pub const driver_bytes = 768
+
+// A name is in the row, and in up to three indexes, which store some of its repeats only once.
+pub fn hold_bytes(pump: Str, ref: Str, driver: Str) -> Size {
+  256 + 3 * pump.size + 2 * ref.size + 3 * driver.size
+}
+
+const mib = 1 << 20
+
+// Returns the most that may be charged under a limit. From three quarters of it the store refuses
+// new rows, and soon after that any call may be stopped. The rest of the margin is for the server's
+// own use, and for freed memory that can't be used again yet.
+pub fn room_under(limit: Size) -> Int { max(limit / 2 - 6 * mib, limit / 4 * 3 - 60 * mib) }
