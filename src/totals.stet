@@ -27,7 +27,7 @@ fn State.volumes(self, driver: Str, period: Period) -> Volumes {
     proof one_more_day(self, driver, period.first_day, number)
     day = Day.of(number) else continue  // No hold is later than the last Day.
     used.settled_ml += @indexed_settled_ml(driver, day)
-    used.held_ml += @open_ml(driver, day)
+    used.held_ml += @open_tally(driver, day).held_ml
   }
 
   used
@@ -43,42 +43,6 @@ pub spec fn State.has_true_totals(self, driver: Str) -> Bool {
   driver.size <= 64 and every day: Day {
     if @indexed_settled_ml(driver, day) returns total_ml { total_ml == @settled_ml(driver, day) }
   }
-}
-
-fn State.open_ml(self, driver: Str, day: Day) -> Size {
-  claim result == @held_ml(driver, day)
-
-  open = @open_holds(driver, day)
-  stored = open.values()
-  proof recount(self, open, stored, hold => allowance.adds_to_held(hold, driver, day, @now))
-  prove @held_ml(driver, day) == stored.sum(hold => allowance.adds_to_held(hold, driver, day, @now))
-  allowance.tally(stored, driver, day, @now).held_ml
-}
-
-fn State.open_holds(self, driver: Str, day: Day) -> Map<Int, Hold> {
-  claim every id, hold in result { @holds.row(id) == some(hold) }
-  claim every id: Int {
-    if @holds.row(id) is some(hold) and allowance.adds_to_held(hold, driver, day, @now) != 0 {
-      result.has(id)
-    }
-  }
-
-  (now, settled) = (day_and_time(day, @now), day_and_time(day, never_expires))
-  walk = @holds.all_by(it => it.counted).after((driver, now)).before((driver, settled))
-
-  // An open hold has a key in the index, and that key is in the walk's range.
-  prove every id: Int {
-    if @holds.row(id) is some(hold) and allowance.adds_to_held(hold, driver, day, @now) != 0 {
-      walk.rows_left().has(id)
-    }
-  } by {
-    if @holds.row(id) is some(hold) and counts_until(hold) is some(key) {
-      prove now < key < settled
-      prove @holds.rows_with(it => it.counted, (hold.driver, key)).has(id)
-    }
-  }
-
-  walk.to_map()
 }
 
 // R15, over every stored hold that isn't purged.

@@ -8,12 +8,114 @@ pub fn State.usage(self, driver: Str, day: Day) -> Tally {
   claim if day >= @first_kept_day { result.fills == @fills(driver, day) }
 
   if @is_purged(day) { return Tally {} }
-  counted = @counted_holds(driver, day)
-  stored = counted.values()
-  proof recount(self, counted, stored, hold => allowance.adds_to_settled(hold, driver, day))
-  proof recount(self, counted, stored, hold => allowance.adds_to_held(hold, driver, day, @now))
-  proof recount(self, counted, stored, hold => Int(allowance.is_fill(hold, driver, day, @now)))
+  proof sum_splits(
+    self,
+    hold => Int(allowance.is_fill(hold, driver, day, @now)),
+    hold => settled_fill(hold, driver, day),
+    hold => open_fill(hold, driver, day, @now),
+  )
+  (settled, open) = (@settled_tally(driver, day), @open_tally(driver, day))
+  Tally { settled_ml: settled.settled_ml, held_ml: open.held_ml, fills: settled.fills + open.fills }
+}
+
+spec fn settled_fill(hold: Hold, driver: Str, day: Int) -> Int {
+  Int(allowance.belongs_to(hold, driver, day) and hold.outcome is :settled(_))
+}
+
+spec fn open_fill(hold: Hold, driver: Str, day: Int, now: Int) -> Int {
+  Int(allowance.belongs_to(hold, driver, day) and allowance.is_open(hold, now))
+}
+
+// It reads one hold at a time, since a day's 9,600 wouldn't fit in what a full server has left.
+fn State.settled_tally(self, driver: Str, day: Day) -> Tally {
+  claim result.settled_ml == @settled_ml(driver, day)
+  claim result.fills == @settled_fills(driver, day)
+
+  var walk = @holds.all_with_key(it => it.counted, (driver, day_and_time(day, never_expires)))
+  prove every id: Int {
+    if @holds.row(id) is some(hold) and settled_fill(hold, driver, day) != 0 {
+      walk.rows_left().has(id)
+    }
+  }
+
+  proof recount_settled(self, walk.rows_left(), driver, day)
+  spec (all_ml, all_fills) = (@settled_ml(driver, day), @settled_fills(driver, day))
+  var used = Tally {}
+  loop {
+    // What's been added up and what's still to come make the whole.
+    invariant used.settled_ml + settled_ml_in(walk.rows_left(), driver, day) == all_ml
+    invariant used.fills + settled_fills_in(walk.rows_left(), driver, day) == all_fills
+
+    spec left = walk.rows_left()
+    row = walk.next() else break
+    hold = row.value()
+    proof one_less(left, walk.rows_left(), row.key(), hold, driver, day)
+    ml = allowance.tally([hold], driver, day, @now).settled_ml
+    used.settled_ml += ml
+    if ml > 0 { used.fills += 1 }
+  }
+
+  used
+}
+
+spec fn State.settled_fills(self, driver: Str, day: Int) -> Int {
+  @holds.sum(hold => settled_fill(hold, driver, day))
+}
+
+spec fn settled_ml_in(rows: SpecMap<Int, Hold>, driver: Str, day: Int) -> Int {
+  rows.entry_list().sum(entry => allowance.adds_to_settled(entry.value, driver, day))
+}
+
+spec fn settled_fills_in(rows: SpecMap<Int, Hold>, driver: Str, day: Int) -> Int {
+  rows.entry_list().sum(entry => settled_fill(entry.value, driver, day))
+}
+
+proof fn recount_settled(state: State, found: SpecMap<Int, Hold>, driver: Str, day: Int) {
+  require every id: Int {
+    if found.has(id) { identical(state.holds.row(id), found.get(id)) }
+  }
+
+  require every id: Int {
+    if state.holds.row(id) is some(hold) and settled_fill(hold, driver, day) != 0 { found.has(id) }
+  }
+
+  claim state.settled_ml(driver, day) == settled_ml_in(found, driver, day)
+  claim state.settled_fills(driver, day) == settled_fills_in(found, driver, day)
+
+  recount_rows(state, found, hold => allowance.adds_to_settled(hold, driver, day))
+  recount_rows(state, found, hold => settled_fill(hold, driver, day))
+}
+
+proof fn one_less(
+  rows: SpecMap<Int, Hold>,
+  rest: SpecMap<Int, Hold>,
+  id: Int,
+  hold: Hold,
+  driver: Str,
+  day: Int,
+) {
+  require identical(rows.get(id), some(hold))
+  require every other: Int { identical(rest.get(other), rows.without(id).get(other)) }
+  claim settled_ml_in(rows, driver, day)
+    == settled_ml_in(rest, driver, day) + allowance.adds_to_settled(hold, driver, day)
+  claim settled_fills_in(rows, driver, day)
+    == settled_fills_in(rest, driver, day) + settled_fill(hold, driver, day)
+
+  totals_agree(rows.without(id), rest, it => allowance.adds_to_settled(it, driver, day))
+  totals_agree(rows.without(id), rest, it => settled_fill(it, driver, day))
+}
+
+// At most 100 are open, since each was granted within the day's cap on fills.
+fn State.open_tally(self, driver: Str, day: Day) -> Tally {
+  claim result.held_ml == @held_ml(driver, day)
+  claim result.fills == @holds.sum(hold => open_fill(hold, driver, day, @now))
+
+  open = @open_holds(driver, day)
+  stored = open.values()
+  proof recount(self, open, stored, hold => allowance.adds_to_held(hold, driver, day, @now))
+  proof recount(self, open, stored, hold => open_fill(hold, driver, day, @now))
   prove @held_ml(driver, day) == stored.sum(hold => allowance.adds_to_held(hold, driver, day, @now))
+  prove every hold in stored { hold.outcome is :pending }
   allowance.tally(stored, driver, day, @now)
 }
 
@@ -50,35 +152,52 @@ pub spec fn State.fills(self, driver: Str, day: Int) -> Int {
   @holds.sum(hold => Int(allowance.is_fill(hold, driver, day, @now)))
 }
 
-// Returns the day's open and settled holds. A Map shows a proof that none of them comes twice.
-fn State.counted_holds(self, driver: Str, day: Day) -> Map<Int, Hold> {
-  claim every id, hold in result { @holds.row(id) == some(hold) }
+// A Map shows a proof that none of them comes twice.
+fn State.open_holds(self, driver: Str, day: Day) -> Map<Int, Hold> {
+  claim every id, hold in result { @holds.row(id) == some(hold) and hold.outcome is :pending }
   claim every id: Int {
-    if @holds.row(id) is some(hold) and allowance.is_fill(hold, driver, day, @now) {
+    if @holds.row(id) is some(hold) and allowance.adds_to_held(hold, driver, day, @now) != 0 {
       result.has(id)
     }
   }
 
-  (now, last) = (day_and_time(day, @now), day_and_time(day, never_expires))
-  walk = @holds.all_by(it => it.counted).after((driver, now)).through((driver, last))
+  (now, settled) = (day_and_time(day, @now), day_and_time(day, never_expires))
+  walk = @holds.all_by(it => it.counted).after((driver, now)).before((driver, settled))
 
-  // A hold that counts has a key in the index, and that key is in the walk's range.
+  // An open hold has a key in the index, and that key is in the walk's range.
   prove every id: Int {
-    if @holds.row(id) is some(hold) and allowance.is_fill(hold, driver, day, @now) {
+    if @holds.row(id) is some(hold) and allowance.adds_to_held(hold, driver, day, @now) != 0 {
       walk.rows_left().has(id)
     }
   } by {
     if @holds.row(id) is some(hold) and counts_until(hold) is some(key) {
-      prove now < key <= last
+      prove now < key < settled
       prove @holds.rows_with(it => it.counted, (hold.driver, key)).has(id)
-      prove walk.rows_left().has(id) by { cases hold.outcome }
     }
   }
 
-  walk.to_map()
+  var open = walk.to_map()
+  open.retain((_, hold) => hold.outcome is :pending)  // They all are, but a proof can't tell.
+  open
 }
 
 // A total over the table is the same over `found`, if that has each row whose amount isn't 0.
+proof fn recount_rows(state: State, found: SpecMap<Int, Hold>, amount: pure fn(Hold) -> Int) {
+  require every id: Int {
+    if found.has(id) { identical(state.holds.row(id), found.get(id)) }
+  }
+
+  require every id: Int {
+    if state.holds.row(id) is some(hold) and amount(hold) != 0 { found.has(id) }
+  }
+
+  claim state.holds.sum(amount) == total(found, amount)
+
+  totals_agree(state.holds.contents(), found, amount)
+  prove state.holds.sum(amount) == total(state.holds.contents(), amount)
+}
+
+// The same, for a list of those rows.
 proof fn recount(
   state: State,
   found: Map<Int, Hold>,
@@ -93,8 +212,7 @@ proof fn recount(
   require identical(values, found.entry_list().map(entry => entry.value))
   claim state.holds.sum(amount) == values.sum(amount)
 
-  totals_agree(state.holds.contents(), SpecMap.of(found), amount)
-  prove state.holds.sum(amount) == total(state.holds.contents(), amount)
+  recount_rows(state, SpecMap.of(found), amount)
   prove total(SpecMap.of(found), amount) == found.entry_list().sum(entry => amount(entry.value))
   prove values.sum(amount) == found.entry_list().sum(entry => amount(entry.value))
 }
