@@ -5,6 +5,8 @@
 // because what's in use says nothing of that growth, and falls late or not at all after a purge.
 //
 // The numbers come from the built program, and slow/many_fleets.py tries them.
+import runtime
+import system
 
 // With the longest name and a budget.
 pub const driver_bytes = 768
@@ -16,7 +18,13 @@ pub fn hold_bytes(pump: Str, ref: Str, driver: Str) -> Size {
 
 const mib = 1 << 20
 
-// Returns the most that may be charged under a limit. From three quarters of it the store refuses
-// new rows, and soon after that any call may be stopped. The rest of the margin is for the server's
-// own use, and for freed memory that can't be used again yet.
-pub fn room_under(limit: Size) -> Int { max(limit / 2 - 6 * mib, limit / 4 * 3 - 60 * mib) }
+// Returns the most that this process may be charged.
+pub fn room() -> Int {
+  limit = runtime.read(:memory_limit) else return system.no_limit
+  room_under(limit)
+}
+
+// From three quarters of the limit the store refuses new rows, and soon after that any call may be
+// stopped. The margin below it is for the server's own use, and for freed memory that can't be used
+// again yet.
+fn room_under(limit: Int) -> Int { max(limit / 2 - 6 * mib, limit / 4 * 3 - 60 * mib) }

@@ -1,6 +1,5 @@
 // The routes. Each reads its request, calls fleet.stet and words the answer.
 import json { Json }
-import runtime
 import server/http { Later, Request, Response, SignedIn }
 import server/rules
 import server/saved_state
@@ -62,12 +61,6 @@ spec fn is_from_store(answer: Response) -> Bool {
   last saved_state.Database.write returned saved and identical(saved, answer)
 }
 
-// The spec's limits, and the room that the process's memory limit leaves.
-fn current_limits() -> Limits {
-  limit = runtime.read(:memory_limit) else return Limits {}
-  Limits { bytes: memory.room_under(limit) }
-}
-
 // Answers from the data as it was at one moment.
 inline fn look_up<T: Copy + Owned>(request: Request, find: pure fn(State) -> T fails Refusal) -> T {
   database.read(request, state => find(state) catch refusal { fail refusal.as_error() })
@@ -106,9 +99,9 @@ fn put_driver(by: Manager, request: Request, name: Later<Text>, sent: SettingsSe
     blocked: sent.blocked,
   }
 
-  limits = current_limits()
+  bytes = memory.room()
   save(request, by, (state, _) => {
-    fleet.put_driver(edit state, driver, settings, limits)
+    fleet.put_driver(edit state, driver, settings, Limits { bytes })
     http.json_of(200, driver_reply(driver, settings))
   })
 }
@@ -307,7 +300,7 @@ fn request_hold(by: Pump, request: Request, sent: HoldSent) -> Response {
   claim if succeeds { is_from_store(result) }
 
   ml = valid(Volume.of(integer(sent.ml)))
-  limits = current_limits()
+  bytes = memory.room()
   save(request, by, (state, pump) => {
     // After a success, the pump has a hold with the ref, driver and volume that were sent.
     claim if succeeds and (old state).is_valid() {
@@ -321,7 +314,7 @@ fn request_hold(by: Pump, request: Request, sent: HoldSent) -> Response {
     }
 
     asked = HoldRequest { pump, ref: sent.ref, driver: sent.driver, ml }
-    match fleet.request_hold(edit state, asked, limits) {
+    match fleet.request_hold(edit state, asked, Limits { bytes }) {
       :created(hold) => http.json_of(201, hold_reply(hold, state.now))
       :repeated(hold) => http.json_of(200, hold_reply(hold, state.now))
     }
