@@ -1,6 +1,7 @@
 // The spec's table of failures: what's refused, and which check comes first.
+import runtime
 import server/scenarios { anonymous, set_disk_fault }
-import ./clients { client, outcome, put_driver, with_server, with_settings }
+import ./clients { client, outcome, put_budget, put_driver, with_server, with_settings }
 import ./main
 
 with scenarios
@@ -293,5 +294,15 @@ test "a full disk and a slow client are refused in the usual form of body, and c
     slow = client("admin").with_timeout(2h).with_slow_body(90m)
     expect outcome(slow.put("/drivers/ann", settings)) == "408 slow"
     expect outcome(client("admin").get("/drivers/ann")) == "404 not_found"
+  })
+}
+
+// The store's own limit, which data from a larger limit or an earlier release can reach.
+test "when the store is short of memory, an existing driver can be given a first budget" {
+  with_server(() => {
+    expect put_ann(settings) == "200"
+    runtime.simulate_memory_shortage(true)
+    expect outcome(put_driver("bo", 1, 1)) == "507 memory"
+    expect outcome(put_budget("ann", 100, none)) == "200"
   })
 }
