@@ -1,6 +1,7 @@
 // P6: Over random calls, the server's answers are those of the model in model.tests. The calls are
 // drawn with an eye on the model, so that they often name real holds and land on the rules' edges.
 import random
+import runtime
 import server/scenarios { Reply, kill, start }
 import ./clients { client, outcome, with_server }
 import ./model { Answer, Budget, Driver, Model }
@@ -14,6 +15,7 @@ const caps: List<Int?> = [none, none, none, 0, 100, 171, 1_000_000_000]
 
 type Run {
   rng: random.Rng,
+  is_memory_short: Bool,
   model: Model = Model {},
   outcomes: Set<Text> = Set(),  // all that have been seen
 }
@@ -30,14 +32,25 @@ fn Run.compare(edit self, reply: Reply, wanted: Answer) {
   @outcomes.add(outcome(reply))
 }
 
+// While memory is short, a call that adds a hold or a driver is refused, and changes nothing (R20).
+// It's then let through, so that the run goes on.
+fn Run.compare_adding(edit self, is_new: Bool, wanted: Answer, call: fn() -> Reply) {
+  if not (@is_memory_short and is_new) { return @compare(call(), wanted) }
+  expect outcome(call()) == "507 memory"
+  runtime.simulate_memory_shortage(false)
+  @compare(call(), wanted)
+  runtime.simulate_memory_shortage(true)
+}
+
 fn Run.set_clock(edit self, now: Int) {
   wanted = @model.set_clock(now)
   @compare(clients.set_clock(now), wanted)
 }
 
 fn Run.put_driver(edit self, name: Str, daily_ml: Int, daily_fills: Int, blocked: Bool) {
+  is_new = not @model.drivers.has(name)
   wanted = @model.put_driver(Driver { name, daily_ml, daily_fills, blocked })
-  @compare(clients.put_driver(name, daily_ml, daily_fills, blocked), wanted)
+  @compare_adding(is_new, wanted, () => clients.put_driver(name, daily_ml, daily_fills, blocked))
 }
 
 fn Run.put_budget(edit self, driver: Str, weekly_ml: Int?, monthly_ml: Int?) {
@@ -47,7 +60,7 @@ fn Run.put_budget(edit self, driver: Str, weekly_ml: Int?, monthly_ml: Int?) {
 
 fn Run.ask(edit self, pump: Str, ref: Str, driver: Str, ml: Int) {
   wanted = @model.ask(pump, ref, driver, ml)
-  @compare(clients.ask(pump, ref, driver, ml), wanted)
+  @compare_adding(wanted.status == 201, wanted, () => clients.ask(pump, ref, driver, ml))
 }
 
 fn Run.extend(edit self, pump: Str, id: Int) {
@@ -136,9 +149,10 @@ fn Run.step(edit self) {
 }
 
 // Returns the outcomes that came up.
-fn compare_run(seed: u64, steps: Int) -> Set<Text> {
-  var run = Run { rng: random.new(seed) }
+fn compare_run(seed: u64, steps: Int, is_memory_short: Bool = false) -> Set<Text> {
+  var run = Run { rng: random.new(seed), is_memory_short }
   with_server(() => {
+    runtime.simulate_memory_shortage(is_memory_short)
     for _ in 0..steps { run.step() }
     for driver in drivers { run.look_at_day("admin", driver, run.model.today(), 0) }
   })
@@ -149,6 +163,11 @@ fn compare_run(seed: u64, steps: Int) -> Set<Text> {
 test "short runs agree with the model" (seed: u64) {
   set_time_limit(120s)
   _ = compare_run(seed, 60)
+}
+
+test "when memory is short, only new holds and drivers get another answer" {
+  set_time_limit(120s)
+  _ = compare_run(each(2, 3), 500, is_memory_short: true)
 }
 
 test "a long run agrees with the model, and meets every refusal that the model has" {
