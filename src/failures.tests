@@ -297,12 +297,20 @@ test "a full disk and a slow client are refused in the usual form of body, and c
   })
 }
 
-// The store's own limit, which data from a larger limit or an earlier release can reach.
+// That's the store's own limit, which data from a larger memory limit can reach.
 test "when the store is short of memory, an existing driver can be given a first budget" {
   with_server(() => {
     expect put_ann(settings) == "200"
     runtime.simulate_memory_shortage(true)
     expect outcome(put_driver("bo", 1, 1)) == "507 memory"
     expect outcome(put_budget("ann", 100, none)) == "200"
+  })
+}
+
+test "a full disk still refuses a budget" {
+  with_server(() => {
+    expect put_ann(settings) == "200"
+    set_disk_fault(:full)
+    expect outcome(put_budget("ann", 100, none)) == "507 full"
   })
 }

@@ -51,12 +51,17 @@ pub fn put_driver(edit state: State, name: Name, settings: Settings, limits: Lim
   claim if succeeds {
     state.drivers.row(name) == some(settings)
       and state.drivers.differs_only_at((old state).drivers, name)
-      and identical(state, State { ..old state, drivers: state.drivers })
+      and state.budget_of(name) == (old state).budget_of(name)
+      and state.budgets.differs_only_at((old state).budgets, name)
+      and identical(state, State { ..old state, drivers: state.drivers, budgets: state.budgets })
   }
 
   if not state.drivers.has(name) {
     if state.drivers.size() >= limits.drivers { fail Refusal.full }
     if not fits(state, memory.driver_bytes, limits) { fail Refusal.memory }
+
+    // A store that's short of memory still changes a row, but won't add one for a first budget.
+    state.budgets.put(name, state.budget_of(name))
   }
 
   state.drivers.put(name, settings)

@@ -28,3 +28,10 @@ pub fn room() -> Int {
 // stopped. The margin below it is for the server's own use, and for freed memory that can't be used
 // again yet.
 fn room_under(limit: Int) -> Int { max(limit / 2 - 6 * mib, limit / 4 * 3 - 60 * mib) }
+
+// Whether the store may be near to refusing new rows. That's from three quarters of the limit, but
+// it also counts the program's code, which is a tenth of a small one.
+pub fn is_short() -> Bool {
+  limit = runtime.read(:memory_limit) else return false
+  runtime.read(:memory_long_lived) is some(used) and used > limit / 2
+}

@@ -41,17 +41,18 @@ pub fn add_routes(edit router: http.Router<Text>) {
 }
 
 // Makes one change to the data, which is on disk before the answer is sent. A refusal saves
-// nothing. `change` is given the caller's name.
+// nothing. `change` is given the caller's name. The store's reserve lets a small change through
+// when memory or the disk is full.
 inline fn save<W: Writer>(
   request: Request,
   by: W,
-  makes_room: Bool = false,
+  may_use_reserve: Bool = false,
   change: pure fn(edit State, Str) -> Response fails Refusal,
 ) -> Response {
   database.write(request, rules.caller(by.signed_in()).ignore_idempotency_key(), (state, tx) => {
     // The role was tested before the body was read, but the rules' proofs see only this change.
     if not W.allows(tx.user_id) { fail Refusal.forbidden.as_error() }
-    if makes_room { tx.allow_when_full() }
+    if may_use_reserve { tx.allow_when_full() }
     change(edit state, tx.user_id) catch refusal { fail refusal.as_error() }
   })
 }
@@ -181,7 +182,10 @@ BudgetReply is Json { writes_null = true }
 fn put_budget(by: Manager, request: Request, name: Later<Text>, sent: BudgetSent) -> Response {
   driver = wire.name_in(name)
   (weekly_ml, monthly_ml) = (wire.cap(sent.weekly_ml), wire.cap(sent.monthly_ml))
-  save(request, by, (state, _) => {
+
+  // A driver from an earlier release may have no row for a budget yet. If only the disk is full,
+  // the reserve is kept for purges.
+  save(request, by, may_use_reserve: memory.is_short(), (state, _) => {
     fleet.put_budget(edit state, driver, Budget { weekly_ml, monthly_ml })
     http.json_of(200, BudgetReply { driver, weekly_ml, monthly_ml })
   })
@@ -382,7 +386,7 @@ data PurgeReply is Json { removed: Int }
 
 fn purge(by: Manager, request: Request, sent: PurgeSent) -> Response {
   before_day = valid(Day.of(integer(sent.before_day)))
-  save(request, by, makes_room: true, (state, _) => {
+  save(request, by, may_use_reserve: true, (state, _) => {
     http.json_of(200, PurgeReply { removed: fleet.purge(edit state, before_day) })
   })
 }
