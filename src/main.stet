@@ -10,6 +10,7 @@ import server/config
 import server/http
 import server/saved_state
 import ./fleet
+import ./memory
 import ./privacy
 import ./routes
 import ./state { database }
@@ -50,6 +51,12 @@ pub fn main() {
   // Check the settings first, since opening the data may upgrade it, and that can't be undone.
   http_config.validate(host)
   with saved_state.Store = database.open() {
+    if database.state().charged_bytes() > memory.room() {
+      Log.line(
+        "WARNING: the data needs a larger STET_MEMORY. New holds will be refused, and other calls may fail"
+      )
+    }
+
     cores.each(config.core_count(port), _ => {
       http.serve(
         host,
