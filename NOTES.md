@@ -1,11 +1,11 @@
 # Notes
 
 ## Open questions
-- May an expired hold be extended? The ticket names only settled and cancelled holds as examples of those that can't. For now it gets `not_extendable` (R19): its fuel may have been granted again, so opening it would break rules 1 and 7. That goes for every expired hold, even one that has had its full hour and whose `expires_at` wouldn't move, so a 200 always means that the hold is open. The pump can still settle it, as late.
+None.
 
 ## Rules that must always hold
 1. A driver is never granted more fuel than the day's, the week's and the month's caps leave, nor more fills than the day's, however many pumps ask at once.
-2. Fuel that was dispensed is recorded in full and counts exactly once, however late or often its settlement arrives.
+2. For every hold that's neither cancelled nor purged, the fuel that was dispensed is recorded in full and counts exactly once, however late or often its settlement arrives.
 3. A pump that repeats a request gets the same hold, and never a second one.
 4. What was answered with success is never lost, and an id is never used twice.
 5. A hold goes only by a purge, and never within 90 days.
@@ -21,6 +21,7 @@
 ## Other rules that a user would notice
 - It listens on 127.0.0.1 alone, so pumps on other machines need a proxy.
 - The clock's first step has no limit, and can't be undone except with a new data folder.
+- Even an expired hold that has had its full hour gets `not_extendable`, so a 200 always means that the hold is open. It can still be settled, as late.
 - A purge frees its holds' refs. A request that's repeated after that makes a new hold, and a settlement that late gets `not_found`.
 - Any pump may ask for any driver. So one pump's token is enough to learn what each driver has left, of a budget too, and to use it up.
 - Other sites' pages have no access by CORS. A POST that has a cookie and comes from such a page gets 401, even with a valid token, unless its body is labelled as JSON.

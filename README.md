@@ -20,6 +20,8 @@ In another terminal, give Ann a cap, ask for a hold, extend it and settle it:
 
 An extension gives a hold 15 minutes from the service's present time, up to an hour in all. The pump has to ask before the hold expires.
 
+**Manager: don't cancel a hold whose pump may still be dispensing.** The pump's settlement would get `cancelled`, and that fuel would never be recorded. Let the hold expire instead, which frees its grant and still lets the pump settle.
+
 Then give Ann a weekly budget and no monthly one, and see where the fleet stands:
 
     curl -H "$admin" -X PUT 127.0.0.1:8080/drivers/ann/budget -d '{"weekly_ml":140000,"monthly_ml":null}'

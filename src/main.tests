@@ -121,6 +121,39 @@ test "the owner's example" {
         + `"settled_at":347298,"late":false}`,
     )
     expect outcome(extend("pump-a", 4)) == "409 not_extendable"
+
+    // An expired hold can't be extended, but can be settled. A purge then takes it.
+    expect outcome(extend("pump-b", 5)) == "409 not_extendable"
+    expect_reply(
+      settle("pump-b", 5, 30_000),
+      200,
+      `{"id":5,"state":"settled","day":4,"expires_at":346500,"settled_ml":30000,`
+        + `"settled_at":347298,"late":true}`,
+    )
+    expect_reply(set_clock(3_025_698), 200, `{"now":3025698,"day":35}`)
+    expect_reply(set_clock(5_704_098), 200, `{"now":5704098,"day":66}`)
+    expect_reply(set_clock(8_382_498), 200, `{"now":8382498,"day":97}`)
+    expect_reply(purge(5), 200, `{"removed":5}`)
+    expect_reply(
+      ask("pump-b", "b2", "ann", 100_000),
+      201,
+      `{"id":6,"state":"open","granted_ml":100000,"day":97,"expires_at":8383398}`,
+    )
+    expect_reply(
+      client("ann").get("/drivers/ann/usage?day=4"),
+      200,
+      `{"driver":"ann","day":4,"settled_ml":0,"held_ml":0,"fills":0,"available_ml":100000,"over_ml":0}`,
+    )
+  })
+}
+
+test "fuel isn't recorded if the manager cancels its hold during the fill" {
+  with_server(() => {
+    _ = put_driver("ann", 100_000, 3)
+    _ = ask("pump-a", "a1", "ann", 60_000)
+    expect outcome(cancel("admin", 1)) == "200"
+    expect outcome(settle("pump-a", 1, 55_000)) == "409 cancelled"
+    expect client("ann").get("/drivers/ann/usage").int_at("settled_ml") == 0
   })
 }
 
