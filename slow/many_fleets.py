@@ -1,5 +1,5 @@
 #!/usr/bin/env python3
-"""Draws more fleets than test/drawn_fleets.py has time for, and takes about ten minutes.
+"""Draws more fleets than test/drawn_fleets.py has time for, and takes ten minutes or so.
 
 Run it with PROGRAM and PORT set. Its arguments, if any, are a first seed and the limits to try.
 """

@@ -36,10 +36,12 @@ def fill(admin, pumps, turns, start):
         assert all(status == 201 for status, _ in answers), answers
 
 
-with Server(PUMPS) as server:
+with Server(PUMPS, STET_MEMORY="1120M") as server:  # as README.md recommends
     admin = Client("admin")
     for driver in DRIVERS:
         admin.ok("PUT", f"/drivers/{driver}", caps())
+    for n in range(10_000 - len(DRIVERS)):
+        admin.ok("PUT", f"/drivers/{str(n).ljust(64, 'i')}", caps())
     with timed("100,000 holds of one pump"):
         fill(admin, PUMPS[:1], 3_125, 0)
     admin.ok("PUT", "/clock", {"now": 900 * 3_125})

@@ -30,6 +30,7 @@ for memory in sys.argv[1:] or ["32M"]:
         admin.ok("PUT", "/drivers/ann", caps())
         now, made = fill(admin, pumps)
         print(f"{memory} took {len(made)} holds", flush=True)
+        assert admin.call("PUT", "/drivers/bo", caps()) == NO_MEMORY
         for pump, id in made:
             pump.ok("POST", f"/holds/{id}/settle", {"ml": 1})
 
