@@ -34,6 +34,6 @@ None.
 - A driver may have any valid name, even `admin` or `pump-a`. That gives the caller of that name no further rights.
 - Until day 90, every purge is `too_recent`.
 - A purge takes effect at once. Its holds' memory is freed over the following moments, and their bytes leave the disk within a day. If memory was full, new holds get 507 until enough has been freed.
-- Full memory is worked out from what's stored, and not measured. A hold counts for the same in every state, and for more with longer names, so a purge of one hold with short names may not make room for one with long names. Rules 12 and 13 aren't promised for a limit under 32 MB.
+- Full memory is worked out from what's stored, and not measured. A hold counts for the same in every state, and for more with longer names, so a purge of one hold with short names may not make room for one with long names. Rules 12 and 13 aren't promised for a limit under 32 MB, nor for data that was already past its limit's room when it was opened (README.md, Memory).
 - A call is served whatever its Host header names, unless HOSTS is set to the server's names. Then any other name with a dot gets 421 `other_host`, even with a valid token. An IP address or a name with no dot is always served. At startup the log warns that any host is accepted, which is safe while every route needs a token and no proxy adds one.
 - The server library refuses some calls with statuses and words of its own, in the same form of body. Examples are broken HTTP, a path over 4,096 bytes (414), a slow client (408), a `stet-owner` header that names someone else (412), overload (503) and a full disk (507). After a 5xx a change may have been saved, so send it again.

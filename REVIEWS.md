@@ -4,6 +4,8 @@
 One bug, which takes an unusual load and lost no data that I saw. None in the rules on holds, budgets or extensions.
 
 ### Bug: after many late settlements in full memory, a purge makes no room
+This has since been fixed, and test/late_settlements.py has the case.
+
 **Input.** Start the built program on an empty folder, with `STET_MEMORY=64M` and eight pumps.
 1. Give `ann` 10,000,000 ml and 100 fills a day.
 2. Move the clock on by 300 seconds, and have each pump ask for 1 ml for her, with a new ref of 64 characters. Repeat until all eight get 507 `memory`, which took 153,184 holds and reached day 66.
