@@ -213,8 +213,6 @@ proof fn recount(
   claim state.holds.sum(amount) == values.sum(amount)
 
   recount_rows(state, SpecMap.of(found), amount)
-  prove total(SpecMap.of(found), amount) == found.entry_list().sum(entry => amount(entry.value))
-  prove values.sum(amount) == found.entry_list().sum(entry => amount(entry.value))
 }
 
 spec fn total(rows: SpecMap<Int, Hold>, amount: fn(Hold) -> Int) -> Int {
