@@ -32,7 +32,7 @@ It listens on 127.0.0.1 alone, so put a proxy with TLS in front of it for real p
 Data from an earlier release opens as it is. A release from before budgets refuses the data once a driver has been added or a budget set, and one from before extensions refuses it once a hold has been extended.
 
 ## Memory
-STET_MEMORY sets the memory limit, which is otherwise the container's or the machine's. Allow at least 32M, and 1120M for a million holds and 10,000 drivers with the longest names. Those took about 600 MB, and 5 seconds to restart.
+STET_MEMORY sets the memory limit, which is otherwise the container's or the machine's. Allow at least 32M, and 1120M for a million holds and 10,000 drivers with the longest names. Those took about 600 MB, and 5 to 12 seconds to restart.
 
 When memory is full, new holds and new drivers get 507 `memory`, and everything else goes on. A purge makes room within moments. Room is kept for what the stored holds and drivers may still need, so memory counts as full while much of it is still free. A limit allows roughly this many holds:
 
