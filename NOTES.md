@@ -1,7 +1,7 @@
 # Notes
 
 ## Open questions
-None.
+- Should the service start on data that's past its memory limit's room, as an earlier release's full folder is? It does, with a warning, since existing data has to open. But no room was kept for those holds, so settling many of them can still use up the memory and break rules 12 and 13. Raising STET_MEMORY to what README.md's table says avoids that.
 
 ## Rules that must always hold
 1. A driver is never granted more fuel than the day's, the week's and the month's caps leave, nor more fills than the day's, however many pumps ask at once.
