@@ -4,7 +4,9 @@
 // lags, so that purged rows are still there.
 import random
 import ./allowance { Settings }
-import ./fleet { HoldRequest, Limits }
+import ./fleet
+import ./fleet/capacity { Limits }
+import ./holds { HoldRequest }
 import ./memory
 import ./periods { Period }
 import ./refusal { Refusal }

@@ -1,24 +1,19 @@
 // What each call does to the stored data. Nothing here knows about HTTP.
-import system
 import ./allowance { Decision, Settings }
 import ./budgets { Balance, Budget }
 import ./clock { Day, Time }
-import ./holds { Hold, Settlement }
+import ./fleet/capacity { Limits, fits, lack_of_room, stored_holds }
+import ./fleet/terms {
+  due_refusal, has_ended, has_no_budget, has_ref, is_balance, is_due, is_listed, kept_hold,
+  left_in_month, left_in_week, own_hold, saves_only, within_budget,
+}
+import ./holds { Hold, HoldRequest, Settlement }
 import ./memory
 import ./periods { Period }
 import ./refusal { Refusal }
 import ./roles
 import ./state { State }
 import ./values { BudgetVolume, HoldId, Name, Volume }
-
-// The most that the service keeps. Tests pass smaller ones.
-pub data Limits {
-  drivers: Int = 10_000,
-  holds: Int = 1_000_000,
-  holds_per_pump: Int = 100_000,
-  open_per_pump: Int = 32,
-  bytes: Int = system.no_limit,  // as memory.stet charges them
-}
 
 pub fn set_clock(edit state: State, now: Time) {
   claim succeeds
@@ -67,10 +62,6 @@ pub fn put_driver(edit state: State, name: Name, settings: Settings, limits: Lim
   state.drivers.put(name, settings)
 }
 
-fn fits(state: State, bytes: Size, limits: Limits) -> Bool {
-  state.charged_bytes() + bytes <= limits.bytes
-}
-
 // Replaces the driver's budget (R16).
 pub fn put_budget(edit state: State, driver: Name, budget: Budget) {
   claim if state.drivers.row(driver) is none { fails :not_found } else { succeeds }
@@ -109,19 +100,6 @@ pub fn standing(state: State, driver: Str, day: Day) -> Standing {
   day_ml = that_day.available_ml() else panic("a day always has a cap")
   available_ml = budgets.least(day_ml, week.available_ml(), month.available_ml())
   Standing { driver, day, available_ml, week, month }
-}
-
-spec fn is_balance(
-  state: State,
-  driver: Str,
-  shown: Balance,
-  period: Period,
-  cap_ml: Int?,
-) -> Bool {
-  shown.period == period
-    and shown.cap_ml == cap_ml
-    and shown.used.settled_ml == state.settled_in(driver, period.first_day, period.last_day)
-    and shown.used.held_ml == state.held_in(driver, period.first_day, period.last_day)
 }
 
 const page_size = 100
@@ -232,11 +210,6 @@ fn first_rows(state: State, driver: Str, day: Day, after: HoldId) -> List<(Int, 
   matching.limit(page_size + 1).to_list()
 }
 
-spec fn is_listed(state: State, id: Int, driver: Str, day: Int, after: Int) -> Bool {
-  id > after and kept_hold(state, id) is some(hold) and allowance.belongs_to(hold, driver, day)
-}
-
-pub data HoldRequest { pump: Text, ref: Name, driver: Name, ml: Volume }
 pub type Placed = created(Hold) | repeated(Hold)
 
 // Answers a pump's request for a hold (R6 to R8).
@@ -332,79 +305,6 @@ fn left_ml(state: State, driver: Str, period: Period, cap_ml: BudgetVolume?) -> 
   if cap_ml is none { none } else { state.balance(driver, period, cap_ml).available_ml() }
 }
 
-spec fn has_ref(state: State, id: Int, asked: HoldRequest) -> Bool {
-  kept_hold(state, id) is some(hold) and hold.pump == asked.pump and hold.ref == asked.ref
-}
-
-// R7 in the spec's own words, apart from its last three reasons, whose counts are only tested.
-spec fn due_refusal(state: State, asked: HoldRequest, limits: Limits) -> Refusal? {
-  settings = state.drivers.row(asked.driver) else return :not_found
-  if settings.blocked { return :blocked }
-  if state.fills(asked.driver, state.now / 86_400) >= settings.daily_fills { return :daily_fills }
-  if left_today(state, asked.driver) <= 0 { return :daily_volume }
-  today = state.today()
-  if left_in_week(state, asked.driver, today) is some(ml) and ml <= 0 { return :weekly_volume }
-  if left_in_month(state, asked.driver, today) is some(ml) and ml <= 0 { return :monthly_volume }
-  lack_of_room(state, asked, limits)
-}
-
-spec fn left_today(state: State, driver: Str) -> Int {
-  today = state.now / 86_400
-  daily_ml = state.drivers.row(driver)?.daily_ml else 0
-  daily_ml - state.settled_ml(driver, today) - state.held_ml(driver, today)
-}
-
-spec fn has_no_budget(state: State, driver: Str) -> Bool {
-  (state.budgets.row(driver) else Budget {}) == Budget {}
-}
-
-spec fn left_in_week(state: State, driver: Str, day: Day) -> Int? {
-  budget = try state.budgets.row(driver)
-  (try budget.weekly_ml) - state.taken_in(driver, periods.week_of(day))
-}
-
-spec fn left_in_month(state: State, driver: Str, day: Day) -> Int? {
-  budget = try state.budgets.row(driver)
-  (try budget.monthly_ml) - state.taken_in(driver, periods.month_of(day))
-}
-
-// The least of `ml` and what the caps of the day's week and month leave, which may be negative.
-spec fn within_budget(state: State, driver: Str, day: Day, ml: Int) -> Int {
-  min(ml, min(left_in_week(state, driver, day) else ml, left_in_month(state, driver, day) else ml))
-}
-
-// R8
-spec fn is_due(state: State, asked: HoldRequest, hold: Hold) -> Bool {
-  day_ml = min(asked.ml, left_today(state, asked.driver))
-  hold.id == state.last_id + 1
-    and hold.pump == asked.pump
-    and hold.ref == asked.ref
-    and hold.driver == asked.driver
-    and hold.asked_ml == asked.ml
-    and hold.granted_ml == within_budget(state, asked.driver, state.today(), day_ml)
-    and hold.created_at == state.now
-    and holds.expiry(hold) == state.now + 900
-    and hold.outcome is :pending
-}
-
-fn lack_of_room(state: State, asked: HoldRequest, limits: Limits) -> Refusal? {
-  claim result is none | some(:too_many_open) | some(:full) | some(:memory)
-
-  HoldRequest { pump, ref, driver, .. } = asked
-  open = state.holds.all_by(it => it.pending).under(pump).after((pump, state.now)).count()
-  if open >= limits.open_per_pump { return :too_many_open }
-
-  of_pump =
-    state.holds.all_by(it => it.pump_day).under(pump).from((pump, state.first_kept_day)).count()
-  if of_pump >= limits.holds_per_pump or stored_holds(state) >= limits.holds { return :full }
-  if not fits(state, memory.hold_bytes(pump, ref, driver), limits) { return :memory }
-  none
-}
-
-fn stored_holds(state: State) -> Size {
-  state.holds.all_by(it => it.day).from(state.first_kept_day).count()
-}
-
 // Every call that names a hold finds it here. Someone else's hold is as good as absent (R14).
 pub fn hold_for(state: State, caller: Str, id: HoldId) -> Hold {
   claim match own_hold(state, caller, id) {
@@ -415,29 +315,6 @@ pub fn hold_for(state: State, caller: Str, id: HoldId) -> Hold {
   hold = state.holds.get(id) else fail Refusal.not_found
   if state.is_purged(hold.day()) or not roles.may_address(caller, hold) { fail Refusal.not_found }
   hold
-}
-
-// The hold with this id, unless it's purged or R14 hides it from the caller.
-spec fn own_hold(state: State, caller: Str, id: Int) -> Hold? {
-  hold = try kept_hold(state, id)
-  if roles.is_theirs(caller, hold) { hold } else { none }
-}
-
-// The hold with this id, unless it's purged.
-pub spec fn kept_hold(state: State, id: Int) -> Hold? {
-  hold = try state.holds.row(id)
-  if hold.created_at / 86_400 >= state.first_kept_day { hold } else { none }
-}
-
-// Whether `hold` is now stored under `id`, and all else is as it was.
-spec fn saves_only(was: State, state: State, id: Int, hold: Hold) -> Bool {
-  state.holds.row(id) == some(hold)
-    and state.holds.differs_only_at(was.holds, id)
-    and identical(state, State { ..was, holds: state.holds })
-}
-
-spec fn has_ended(state: State, id: Int) -> Bool {
-  state.holds.row(id) is some(hold) and hold.outcome is not :pending
 }
 
 pub fn settle(edit state: State, caller: Str, id: HoldId, ml: Volume) -> Hold {

@@ -8,6 +8,9 @@ const longest_life = 3_600  // seconds, from its creation
 
 pub type ExtraSeconds = Int where 0 <= it <= longest_life - lifetime
 
+// What a pump asks for.
+pub data HoldRequest { pump: Text, ref: Name, driver: Name, ml: Volume }
+
 pub data Hold {
   id: HoldId,
   pump: Text,

@@ -8,8 +8,9 @@ import ./allowance { Settings }
 import ./budgets { Balance, Budget }
 import ./callers { Manager, ManagerOrPump, ManagerOrThatDriver, Pump, Writer }
 import ./clock { Day, Time }
-import ./fleet { HoldRequest, Limits, Standing }
-import ./holds { Hold, HoldState }
+import ./fleet { Standing }
+import ./fleet/capacity { Limits }
+import ./holds { Hold, HoldRequest, HoldState }
 import ./memory
 import ./refusal { Refusal }
 import ./state { State, database }

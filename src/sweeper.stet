@@ -1,7 +1,7 @@
 // Frees the memory and disk that purged holds take. No answer depends on how far it has got, and
 // after a restart it goes on from what's left.
 import server/rules
-import ./fleet
+import ./fleet/terms { kept_hold }
 import ./state { State, database }
 
 // A batch needs memory before it frees any, so it has to fit in what a full server has left. Much
@@ -20,7 +20,7 @@ pub fn run() {
 
 // Removes the rows of at most `most` purged holds.
 pub fn sweep(edit state: State, most: Int) {
-  claim every id: Int { fleet.kept_hold(state, id) == fleet.kept_hold(old state, id) }
+  claim every id: Int { kept_hold(state, id) == kept_hold(old state, id) }
 
   for id in purged_ids(state, most) { state.holds.remove(id) }
 }
