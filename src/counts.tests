@@ -6,6 +6,7 @@ import random
 import ./allowance { Settings }
 import ./fleet
 import ./fleet/capacity { Limits }
+import ./fleet/drivers { put_driver }
 import ./holds { HoldRequest }
 import ./memory
 import ./periods { Period }
@@ -30,7 +31,7 @@ fn recounted_refusal(kept: [Made], pump: Str, now: Int) -> Refusal? {
 test "the limits on holds and a purge's count agree with a recount" (seed: u64) {
   set_time_limit(120s)
   var rng = random.new(seed), state = State {}, kept = List<Made>()
-  fleet.put_driver(edit state, "ann", Settings { daily_ml: 100, daily_fills: 100, blocked: false })
+  put_driver(edit state, "ann", Settings { daily_ml: 100, daily_fills: 100, blocked: false })
   for step in 0..100 {
     match rng.below(23) {
       0..=11 => {
@@ -85,7 +86,7 @@ test "the limits on holds and a purge's count agree with a recount" (seed: u64) 
   }
 }
 
-const drivers: List<Text> = ["an", "ann"]  // One name begins the other.
+const driver_names: List<Text> = ["an", "ann"]  // One name begins the other.
 
 fn expect_true_totals(state: State, driver: Str, period: Period) {
   days = List.filled_by(period.last_day - period.first_day + 1, n => period.first_day + n)
@@ -98,13 +99,13 @@ fn expect_true_totals(state: State, driver: Str, period: Period) {
 test "a week's and a month's volumes are the sums of their days' usage" (seed: u64) {
   set_time_limit(120s)
   var rng = random.new(seed), state = State { now: 28 * 86_400 }, made = List<Int>()
-  for driver in drivers {
+  for driver in driver_names {
     settings = Settings { daily_ml: 10_000_000, daily_fills: 100, blocked: false }
-    fleet.put_driver(edit state, driver, settings)
+    put_driver(edit state, driver, settings)
   }
 
   for _ in 0..50 {
-    (driver, ml) = (drivers[rng.below(2)], 1 + rng.below(2_000_000))
+    (driver, ml) = (driver_names[rng.below(2)], 1 + rng.below(2_000_000))
     id = 1 + rng.below(state.last_id + 1)
     action = rng.below(23)
 
@@ -132,7 +133,7 @@ test "a week's and a month's volumes are the sums of their days' usage" (seed: u
     } catch _ {}
 
     day = rng.choice(made) else continue
-    for name in drivers {
+    for name in driver_names {
       expect_true_totals(state, name, periods.week_of(day))
       expect_true_totals(state, name, periods.month_of(day))
     }

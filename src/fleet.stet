@@ -1,19 +1,19 @@
 // What each call does to the stored data. Nothing here knows about HTTP.
-import ./allowance { Decision, Settings }
-import ./budgets { Balance, Budget }
+import ./allowance { Decision }
+import ./budgets
 import ./clock { Day, Time }
-import ./fleet/capacity { Limits, fits, lack_of_room, stored_holds }
+import ./fleet/capacity { Limits, lack_of_room, stored_holds }
+import ./fleet/drivers { settings_of }
 import ./fleet/terms {
-  due_refusal, has_ended, has_no_budget, has_ref, is_balance, is_due, is_listed, kept_hold,
-  left_in_month, left_in_week, own_hold, saves_only, within_budget,
+  due_refusal, has_ended, has_no_budget, has_ref, is_due, kept_hold, left_in_month, left_in_week,
+  own_hold, saves_only, within_budget,
 }
 import ./holds { Hold, HoldRequest, Settlement }
-import ./memory
 import ./periods { Period }
 import ./refusal { Refusal }
 import ./roles
 import ./state { State }
-import ./values { BudgetVolume, HoldId, Name, Volume }
+import ./values { BudgetVolume, HoldId, Volume }
 
 pub fn set_clock(edit state: State, now: Time) {
   claim succeeds
@@ -25,189 +25,6 @@ pub fn set_clock(edit state: State, now: Time) {
 
   if clock.step_refusal(state.now, now) is some(refusal) { fail refusal }
   state.now = now
-}
-
-pub fn settings_of(state: State, driver: Str) -> Settings {
-  state.drivers.get(driver) else fail Refusal.not_found
-}
-
-// Creates the driver, or replaces its settings (R2).
-pub fn put_driver(edit state: State, name: Name, settings: Settings, limits: Limits = Limits {}) {
-  claim if (old state).drivers.row(name) is not none {
-    succeeds
-  } else if (old state).drivers.size() >= limits.drivers {
-    fails :full
-  } else if fits(old state, memory.driver_bytes, limits) {
-    succeeds
-  } else {
-    fails :memory
-  }
-
-  claim if succeeds {
-    state.drivers.row(name) == some(settings)
-      and state.drivers.differs_only_at((old state).drivers, name)
-      and state.budget_of(name) == (old state).budget_of(name)
-      and state.budgets.differs_only_at((old state).budgets, name)
-      and identical(state, State { ..old state, drivers: state.drivers, budgets: state.budgets })
-  }
-
-  if not state.drivers.has(name) {
-    if state.drivers.size() >= limits.drivers { fail Refusal.full }
-    if not fits(state, memory.driver_bytes, limits) { fail Refusal.memory }
-
-    // A store that's short of memory still changes a row, but won't add one for a first budget.
-    state.budgets.put(name, state.budget_of(name))
-  }
-
-  state.drivers.put(name, settings)
-}
-
-// Replaces the driver's budget (R16).
-pub fn put_budget(edit state: State, driver: Name, budget: Budget) {
-  claim if state.drivers.row(driver) is none { fails :not_found } else { succeeds }
-  claim if succeeds {
-    state.budgets.row(driver) == some(budget)
-      and state.budgets.differs_only_at((old state).budgets, driver)
-      and identical(state, State { ..old state, budgets: state.budgets })
-  }
-
-  _ = settings_of(state, driver)
-  state.budgets.put(driver, budget)
-}
-
-pub data Standing { driver: Text, day: Day, available_ml: Int, week: Balance, month: Balance }
-
-// Where a driver stands in the week and the month that `day` is in (R17).
-pub fn standing(state: State, driver: Str, day: Day) -> Standing {
-  claim if state.drivers.row(driver) is none { fails :not_found } else { succeeds }
-  claim if succeeds { result.driver == driver and result.day == day }
-  claim if succeeds and state.has_true_totals(driver) {
-    caps = state.budgets.row(driver) else Budget {}
-    is_balance(state, driver, result.week, periods.week_of(day), caps.weekly_ml)
-      and is_balance(state, driver, result.month, periods.month_of(day), caps.monthly_ml)
-  }
-
-  claim if succeeds and state.has_true_totals(driver) and state.drivers.row(driver) is some(caps) {
-    left = caps.daily_ml - state.taken_in(driver, Period { first_day: day, last_day: day })
-    result.available_ml == max(within_budget(state, driver, day, left), 0)
-  }
-
-  daily_ml = settings_of(state, driver).daily_ml
-  budget = state.budget_of(driver)
-  week = state.balance(driver, periods.week_of(day), budget.weekly_ml)
-  month = state.balance(driver, periods.month_of(day), budget.monthly_ml)
-  that_day = state.balance(driver, Period { first_day: day, last_day: day }, daily_ml)
-  day_ml = that_day.available_ml() else panic("a day always has a cap")
-  available_ml = budgets.least(day_ml, week.available_ml(), month.available_ml())
-  Standing { driver, day, available_ml, week, month }
-}
-
-const page_size = 100
-
-pub data Standings { budgets: List<Standing>, next: Text? }
-
-// Returns where the first drivers whose names are above `after` stand (R18).
-pub fn list_standings(state: State, day: Day, after: Str) -> Standings {
-  // It shows only drivers above `after`, each as their own route does, in rising order.
-  claim succeeds and every shown in result.budgets {
-    shown.driver > after and standing(state, shown.driver, day) returns own and own == shown
-  }
-
-  claim succeeds and every j in 0..result.budgets.size {
-    every i in 0..j { result.budgets[i].driver < result.budgets[j].driver }
-  }
-
-  // It leaves out none, except those that come after `next`.
-  claim succeeds and every name: Text {
-    if state.drivers.row(name) is not none and name > after {
-      result.budgets.any(shown => shown.driver == name)
-        or (result.next is some(next) and name > next)
-    }
-  }
-
-  // There's a `next` only if the page is full and more follow.
-  claim succeeds and result.budgets.size <= 100
-  claim if succeeds and result.next is some(next) {
-    result.budgets.size == 100
-      and next == result.budgets[99].driver
-      and any name: Text { state.drivers.row(name) is not none and name > next }
-  }
-
-  var names = state.drivers.all().after(after).limit(page_size + 1).keys()
-  next = if names.size > page_size { some(names[page_size - 1]) } else { none }
-  names.truncate(page_size)
-  Standings { budgets: names.map(name => standing(state, name, day)), next }
-}
-
-pub data Page { holds: List<Hold>, next: HoldId? }
-
-// Returns the first of a driver's holds of a day whose ids are above `after` (R12).
-pub fn list_holds(state: State, driver: Name, day: Day, after: HoldId) -> Page {
-  claim if state.drivers.row(driver) is none { fails :not_found } else { succeeds }
-
-  // It shows only stored holds of this driver and day, in rising order.
-  claim if succeeds and state.is_valid() {
-    every hold in result.holds {
-      is_listed(state, hold.id, driver, day, after) and state.holds.row(hold.id) == some(hold)
-    }
-  }
-
-  claim if succeeds and state.is_valid() {
-    every j in 0..result.holds.size {
-      every i in 0..j { result.holds[i].id < result.holds[j].id }
-    }
-  }
-
-  // It leaves out none, except those that come after `next`.
-  claim if succeeds and state.is_valid() {
-    every id: Int {
-      if is_listed(state, id, driver, day, after) {
-        result.holds.any(hold => hold.id == id) or (result.next is some(next) and id > next)
-      }
-    }
-  }
-
-  // There's a `next` only if the page is full and more match.
-  claim if succeeds { result.holds.size <= 100 }
-  claim if succeeds and state.is_valid() and result.next is some(next) {
-    result.holds.size == 100
-      and next == result.holds[99].id
-      and any id: Int { is_listed(state, id, driver, day, next) }
-  }
-
-  _ = settings_of(state, driver)
-  rows = first_rows(state, driver, day, after)
-  next = if rows.size > page_size { some(rows[page_size - 1].1.id) } else { none }
-  var found = List<Hold>()
-  for (_, hold) in take rows { found.push(hold) }
-  found.truncate(page_size)
-  Page { holds: found, next }
-}
-
-// Returns a page's rows, and one more if there is one.
-fn first_rows(state: State, driver: Str, day: Day, after: HoldId) -> List<(Int, Hold)> {
-  claim result.size <= 101
-  claim every (id, hold) in result {
-    is_listed(state, id, driver, day, after) and state.holds.row(id) == some(hold)
-  }
-
-  claim every j in 0..result.size {
-    every i in 0..j { result[i].0 < result[j].0 }
-  }
-
-  claim every id: Int {
-    if is_listed(state, id, driver, day, after) {
-      result.map(row => row.0).has(id) or (result.size == 101 and id > result[100].0)
-    }
-  }
-
-  if state.is_purged(day) { return [] }
-  matching = state.holds.all_with_key(it => it.driver_day, (driver, day)).after(after)
-  prove every id: Int {
-    if matching.plan.rows.has(id) { is_listed(state, id, driver, day, after) }
-  }
-
-  matching.limit(page_size + 1).to_list()
 }
 
 pub type Placed = created(Hold) | repeated(Hold)

@@ -1,4 +1,10 @@
+import ./allowance { Settings }
+import ./budgets { Budget }
+import ./fleet/budgeting { put_budget }
+import ./fleet/drivers { put_driver }
+import ./memory
 import ./sweeper
+import ./values { Name }
 
 const usual = Settings { daily_ml: 100_000, daily_fills: 3, blocked: false }
 

@@ -10,6 +10,7 @@ import server/config
 import server/http
 import server/saved_state
 import ./fleet
+import ./fleet/drivers
 import ./memory
 import ./privacy
 import ./routes
@@ -19,7 +20,7 @@ import ./values
 import ./wire
 
 // Tests pass smaller limits, but the server only ever passes the spec's.
-claim before fleet.put_driver(_, _, _, limits) { limits.drivers == 10_000 }
+claim before drivers.put_driver(_, _, _, limits) { limits.drivers == 10_000 }
 
 claim before fleet.request_hold(_, _, limits) {
   limits.holds == 1_000_000 and limits.holds_per_pump == 100_000 and limits.open_per_pump == 32

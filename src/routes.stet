@@ -8,8 +8,11 @@ import ./allowance { Settings }
 import ./budgets { Balance, Budget }
 import ./callers { Manager, ManagerOrPump, ManagerOrThatDriver, Pump, Writer }
 import ./clock { Day, Time }
-import ./fleet { Standing }
+import ./fleet
+import ./fleet/budgeting { Standing }
 import ./fleet/capacity { Limits }
+import ./fleet/drivers
+import ./fleet/lists
 import ./holds { Hold, HoldRequest, HoldState }
 import ./memory
 import ./refusal { Refusal }
@@ -103,14 +106,14 @@ fn put_driver(by: Manager, request: Request, name: Later<Text>, sent: SettingsSe
 
   bytes = memory.room()
   save(request, by, (state, _) => {
-    fleet.put_driver(edit state, driver, settings, Limits { bytes })
+    drivers.put_driver(edit state, driver, settings, Limits { bytes })
     http.json_of(200, driver_reply(driver, settings))
   })
 }
 
 fn show_driver(_: ManagerOrThatDriver, request: Request, name: Later<Text>) -> DriverReply {
   driver = wire.name_in(name)
-  driver_reply(driver, look_up(request, state => fleet.settings_of(state, driver)))
+  driver_reply(driver, look_up(request, state => drivers.settings_of(state, driver)))
 }
 
 // With `null_is_none` off, `?day=` is malformed, and doesn't mean today.
@@ -138,7 +141,7 @@ fn show_usage(
   driver = wire.name_in(name)
   wanted_day = wanted.read()
   look_up(request, state => {
-    daily_ml = fleet.settings_of(state, driver).daily_ml
+    daily_ml = drivers.settings_of(state, driver).daily_ml
     day = wanted_day else state.today()
     used = state.usage(driver, day)
     UsageReply {
@@ -169,7 +172,7 @@ fn list_holds(
   wanted_day = wanted.read()
   after = wire.hold_id(page_wanted.after)
   look_up(request, state => {
-    page = fleet.list_holds(state, driver, wanted_day else state.today(), after)
+    page = lists.list_holds(state, driver, wanted_day else state.today(), after)
     PageReply { holds: page.holds.map(hold => hold_reply(hold, state.now)), next: page.next }
   })
 }
@@ -187,7 +190,7 @@ fn put_budget(by: Manager, request: Request, name: Later<Text>, sent: BudgetSent
   // A driver from an earlier release may have no row for a budget yet. If only the disk is full,
   // the reserve is kept for purges.
   save(request, by, may_use_reserve: memory.is_short(), (state, _) => {
-    fleet.put_budget(edit state, driver, Budget { weekly_ml, monthly_ml })
+    budgeting.put_budget(edit state, driver, Budget { weekly_ml, monthly_ml })
     http.json_of(200, BudgetReply { driver, weekly_ml, monthly_ml })
   })
 }
@@ -238,7 +241,7 @@ fn show_budget(
   driver = wire.name_in(name)
   wanted_day = wanted.read()
   look_up(request, state => {
-    standing_reply(fleet.standing(state, driver, wanted_day else state.today()))
+    standing_reply(budgeting.standing(state, driver, wanted_day else state.today()))
   })
 }
 
@@ -257,7 +260,7 @@ fn list_budgets(
   wanted_day = wanted.read()
   after: Text = if names_wanted.after is some(name) { valid(Name.of(name)) } else { "" }
   look_up(request, state => {
-    page = fleet.list_standings(state, wanted_day else state.today(), after)
+    page = lists.list_standings(state, wanted_day else state.today(), after)
     StandingsReply { budgets: page.budgets.map(one => standing_reply(one)), next: page.next }
   })
 }

@@ -4,6 +4,9 @@ import tasks
 import ./allowance { Settings }
 import ./budgets { Budget }
 import ./fleet
+import ./fleet/budgeting
+import ./fleet/drivers
+import ./fleet/lists
 import ./holds { Hold, Outcome, Settlement }
 import ./state { State }
 import ./values { Name }
@@ -14,13 +17,13 @@ const pump: Text = "pump-".pad_end(64, 'p')
 // The most fills that a day can have: a hundred expire every 900 seconds, and may be settled late.
 fn busiest_day(outcome: Outcome) -> State {
   var state = State { now: 86_399, last_id: 9_600 }
-  fleet.put_driver(edit state, driver, Settings {
+  drivers.put_driver(edit state, driver, Settings {
     daily_ml: 10_000,
     daily_fills: 100,
     blocked: false,
   })
 
-  fleet.put_budget(edit state, driver, Budget { weekly_ml: 1_000_000, monthly_ml: 1_000_000 })
+  budgeting.put_budget(edit state, driver, Budget { weekly_ml: 1_000_000, monthly_ml: 1_000_000 })
   for id in 1..=9_600 {
     created_at = (id - 1) / 100 * 900
     ref = id.zero_pad(64)
@@ -46,8 +49,8 @@ test "no read needs much memory, even of the busiest day" {
   state = busiest_day(each(:pending, :cancelled, settled))
   tasks.isolated(limits: tasks.Limits { memory: 256 << 10 }, () => {
     _ = state.usage(driver, 0)
-    _ = fleet.list_holds(state, driver, 0, 0)
-    _ = fleet.list_standings(state, 0, "")
+    _ = lists.list_holds(state, driver, 0, 0)
+    _ = lists.list_standings(state, 0, "")
     _ = fleet.hold_for(state, driver, 9_600)
   })
 }
