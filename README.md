@@ -86,9 +86,9 @@ These are about the function that a route calls. Reading the request and writing
 - The statuses, words and order of refusals over HTTP, in src/failures.tests, and what a proxy's or a browser's headers do to an answer, in src/headers.tests.
 - The index's totals of settled fuel. src/counts.tests compares weeks and months with their days' usage over random calls, and src/periods.tests compares every day's week and month with a plain calendar.
 - That a busy month holds up no pump, in slow/busy_month.py, which is run as below. With 288,000 fills in the driver's month, a hold took under 1 ms, and a page of 100 busy drivers' budgets took 12 ms.
-- The counts behind the limits on holds and `removed`. src/counts.tests compares them with a recount over random calls. src/fleet.tests reaches 100,000 holds of a pump and 1,000,000 in all, without HTTP or a disk. On the built program, test/limits.py reaches 10,000 drivers, and slow/million_holds.py fills and purges a million holds, which takes a few minutes:
+- The counts behind the limits on holds and `removed`. src/counts.tests compares them with a recount over random calls. src/fleet/capacity.tests reaches 100,000 holds of a pump and 1,000,000 in all, without HTTP or a disk. On the built program, test/limits.py reaches 10,000 drivers, and slow/million_holds.py fills and purges a million holds, which takes a few minutes:
 
       PROGRAM=tmp/main PORT=8081 slow/million_holds.py
 
 ## The code
-In src/, holds.stet, allowance.stet, budgets.stet, periods.stet and clock.stet are the rules as pure functions. fleet.stet applies them to the data in state.stet, whose parts usage.stet and totals.stet add up a day and a period, and sweeper.stet deletes what a purge left. memory.stet says how much may be stored. routes.stet, callers.stet and wire.stet are the HTTP. privacy.stet has only proofs.
+In src/, holds.stet, allowance.stet, budgets.stet, periods.stet and clock.stet are the rules as pure functions. The modules in fleet/ apply them to the data in state.stet, whose parts usage.stet and totals.stet add up a day and a period, and sweeper.stet deletes what a purge left. memory.stet says how much may be stored. routes.stet, callers.stet and wire.stet are the HTTP. privacy.stet has only proofs.

@@ -4,9 +4,11 @@
 // lags, so that purged rows are still there.
 import random
 import ./allowance { Settings }
-import ./fleet
 import ./fleet/capacity { Limits }
 import ./fleet/drivers { put_driver }
+import ./fleet/granting
+import ./fleet/own_holds
+import ./fleet/upkeep
 import ./holds { HoldRequest }
 import ./memory
 import ./periods { Period }
@@ -38,7 +40,7 @@ test "the limits on holds and a purge's count agree with a recount" (seed: u64) 
         pump = pumps[rng.below(pumps.size)]
         asked = HoldRequest { pump, ref: "r{step}", driver: "ann", ml: 1 }
         refusal: Refusal? = {
-          _ = fleet.request_hold(edit state, asked, limits)
+          _ = granting.request_hold(edit state, asked, limits)
           none
         } catch refused {
           refused
@@ -58,9 +60,9 @@ test "the limits on holds and a purge's count agree with a recount" (seed: u64) 
         edit hold = kept[rng.below(kept.size)]
         hold.has_ended = true
         _ = if hold.id % 2 == 0 {
-          fleet.settle(edit state, hold.pump, hold.id, 1)
+          own_holds.settle(edit state, hold.pump, hold.id, 1)
         } else {
-          fleet.cancel(edit state, hold.pump, hold.id)
+          own_holds.cancel(edit state, hold.pump, hold.id)
         }
       }
       14..=16 => state.now += clock_steps[rng.below(clock_steps.size)]
@@ -69,13 +71,13 @@ test "the limits on holds and a purge's count agree with a recount" (seed: u64) 
         state.now += 91 * 86_400
         size_before = kept.size
         kept.retain(hold => hold.created_at >= before_day * 86_400)
-        expect fleet.purge(edit state, before_day) == size_before - kept.size
+        expect upkeep.purge(edit state, before_day) == size_before - kept.size
       }
       18..=20 => if edit kept.last_where(it => not it.has_ended and state.now < it.expires_at)
           is some(hold) {
         state.now = hold.expires_at - 1
         hold.expires_at = min(state.now + 900, hold.created_at + 3_600)
-        _ = fleet.extend(edit state, hold.pump, hold.id)
+        _ = own_holds.extend(edit state, hold.pump, hold.id)
       }
       else => sweeper.sweep(edit state, 1)
     }
@@ -114,19 +116,19 @@ test "a week's and a month's volumes are the sums of their days' usage" (seed: u
       match action {
         0..=6 => {
           asked = HoldRequest { pump: "pump-a", ref: "r{rng.below(20)}", driver, ml }
-          if fleet.request_hold(edit state, asked) is :created(hold) { made.push(hold.day()) }
+          if granting.request_hold(edit state, asked) is :created(hold) { made.push(hold.day()) }
         }
-        7..=11 => _ = fleet.settle(edit state, "pump-a", id, ml)
-        12 => _ = fleet.cancel(edit state, "pump-a", id)
+        7..=11 => _ = own_holds.settle(edit state, "pump-a", id, ml)
+        12 => _ = own_holds.cancel(edit state, "pump-a", id)
         13..=16 => state.now += clock_steps[rng.below(clock_steps.size)]
         17 => {
           before_day = state.today() + rng.below(2)
           state.now += 91 * 86_400
-          _ = fleet.purge(edit state, before_day)
+          _ = upkeep.purge(edit state, before_day)
         }
         18..=20 => {
           state.now += 450
-          _ = fleet.extend(edit state, "pump-a", state.last_id)
+          _ = own_holds.extend(edit state, "pump-a", state.last_id)
         }
         else => sweeper.sweep(edit state, 1)
       }

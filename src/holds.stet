@@ -113,8 +113,8 @@ pub fn extend(hold: Hold, now: Time) -> (Verdict, Hold) {
   (:accepted, Hold { ..hold, extra_seconds: expires_at - hold.created_at - lifetime })
 }
 
-// R19 in the spec's own numbers. The `max` would matter only if time went back, so `fleet.extend`
-// claims the expiry without it.
+// R19 in the spec's own numbers. The `max` would matter only if time went back, so
+// `own_holds.extend` claims the expiry without it.
 pub spec fn is_extension(was: Hold, hold: Hold, now: Int) -> Bool {
   hold == Hold { ..was, extra_seconds: hold.extra_seconds }
     and expiry(hold) == max(expiry(was), min(now + 900, was.created_at + 3_600))

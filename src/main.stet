@@ -9,8 +9,8 @@ import server/auth
 import server/config
 import server/http
 import server/saved_state
-import ./fleet
 import ./fleet/drivers
+import ./fleet/granting
 import ./memory
 import ./privacy
 import ./routes
@@ -22,7 +22,7 @@ import ./wire
 // Tests pass smaller limits, but the server only ever passes the spec's.
 claim before drivers.put_driver(_, _, _, limits) { limits.drivers == 10_000 }
 
-claim before fleet.request_hold(_, _, limits) {
+claim before granting.request_hold(_, _, limits) {
   limits.holds == 1_000_000 and limits.holds_per_pump == 100_000 and limits.open_per_pump == 32
 }
 

@@ -1,6 +1,6 @@
 // A slow, plain version of the service, written from SPEC.md. It keeps all holds in a list and
 // recounts them each time. It must call nothing of the real code, or one slip would be in both.
-// The limits on drivers and stored holds are out of a run's reach, so fleet.tests has those.
+// The limits on drivers and stored holds are out of a run's reach, so capacity.tests has those.
 import json { Json }
 
 pub data Answer { status: Int, body: Text }

@@ -2,7 +2,7 @@
 // another hold or none in that one's place, and looks again. Nothing calls them.
 import ./allowance { Tally }
 import ./clock { Day }
-import ./fleet
+import ./fleet/own_holds
 import ./holds { Hold }
 import ./refusal { Refusal }
 import ./roles
@@ -17,11 +17,11 @@ pub type Call = show | settle(Volume) | cancel | extend
 fn answer_to(take state: State, caller: Str, call: Call, id: HoldId) -> Answer {
   hold = {
     match call {
-      :show => fleet.hold_for(state, caller, id)
+      :show => own_holds.hold_for(state, caller, id)
       // allow(lost-edit): only the answer matters here.
-      :settle(ml) => fleet.settle(edit state, caller, id, ml)
-      :cancel => fleet.cancel(edit state, caller, id)
-      :extend => fleet.extend(edit state, caller, id)
+      :settle(ml) => own_holds.settle(edit state, caller, id, ml)
+      :cancel => own_holds.cancel(edit state, caller, id)
+      :extend => own_holds.extend(edit state, caller, id)
     }
   } catch refusal {
     return :refused(refusal)

@@ -1,4 +1,4 @@
-// The routes. Each reads its request, calls fleet.stet and words the answer.
+// The routes. Each reads its request, calls a module in fleet/ and words the answer.
 import json { Json }
 import server/http { Later, Request, Response, SignedIn }
 import server/rules
@@ -8,11 +8,13 @@ import ./allowance { Settings }
 import ./budgets { Balance, Budget }
 import ./callers { Manager, ManagerOrPump, ManagerOrThatDriver, Pump, Writer }
 import ./clock { Day, Time }
-import ./fleet
 import ./fleet/budgeting { Standing }
 import ./fleet/capacity { Limits }
 import ./fleet/drivers
+import ./fleet/granting
 import ./fleet/lists
+import ./fleet/own_holds
+import ./fleet/upkeep
 import ./holds { Hold, HoldRequest, HoldState }
 import ./memory
 import ./refusal { Refusal }
@@ -82,7 +84,7 @@ data ClockSent is Json { now: json.Number }
 fn set_clock(by: Manager, request: Request, sent: ClockSent) -> Response {
   now = valid(Time.of(integer(sent.now)))
   save(request, by, (state, _) => {
-    fleet.set_clock(edit state, now)
+    upkeep.set_clock(edit state, now)
     http.json_of(200, clock_reply(now))
   })
 }
@@ -322,7 +324,7 @@ fn request_hold(by: Pump, request: Request, sent: HoldSent) -> Response {
     }
 
     asked = HoldRequest { pump, ref: sent.ref, driver: sent.driver, ml }
-    match fleet.request_hold(edit state, asked, Limits { bytes }) {
+    match granting.request_hold(edit state, asked, Limits { bytes }) {
       :created(hold) => http.json_of(201, hold_reply(hold, state.now))
       :repeated(hold) => http.json_of(200, hold_reply(hold, state.now))
     }
@@ -330,10 +332,10 @@ fn request_hold(by: Pump, request: Request, sent: HoldSent) -> Response {
 }
 
 fn show_hold(caller: SignedIn<Text>, request: Request, id: Later<Text>) -> HoldReply {
-  claim before fleet.hold_for(_, viewer, _) { viewer == caller.id }
+  claim before own_holds.hold_for(_, viewer, _) { viewer == caller.id }
 
   hold_id = wire.id_in(id)
-  look_up(request, state => hold_reply(fleet.hold_for(state, caller.id, hold_id), state.now))
+  look_up(request, state => hold_reply(own_holds.hold_for(state, caller.id, hold_id), state.now))
 }
 
 data SettlementSent is Json { ml: json.Number }
@@ -349,7 +351,7 @@ fn settle(by: Pump, request: Request, id: Later<Text>, sent: SettlementSent) -> 
       state.holds.row(hold_id) is some(stored) and holds.is_settled_with(stored, ml)
     }
 
-    hold = fleet.settle(edit state, pump, hold_id, ml)
+    hold = own_holds.settle(edit state, pump, hold_id, ml)
     http.json_of(200, hold_reply(hold, state.now))
   })
 }
@@ -364,7 +366,7 @@ fn cancel(by: ManagerOrPump, request: Request, id: Later<Text>) -> Response {
       state.holds.row(hold_id) is some(stored) and stored.outcome is :cancelled
     }
 
-    hold = fleet.cancel(edit state, caller, hold_id)
+    hold = own_holds.cancel(edit state, caller, hold_id)
     http.json_of(200, hold_reply(hold, state.now))
   })
 }
@@ -380,7 +382,7 @@ fn extend(by: Pump, request: Request, id: Later<Text>) -> Response {
         and holds.expiry(stored) == min(state.now + 900, stored.created_at + 3_600)
     }
 
-    hold = fleet.extend(edit state, pump, hold_id)
+    hold = own_holds.extend(edit state, pump, hold_id)
     http.json_of(200, hold_reply(hold, state.now))
   })
 }
@@ -391,6 +393,6 @@ data PurgeReply is Json { removed: Int }
 fn purge(by: Manager, request: Request, sent: PurgeSent) -> Response {
   before_day = valid(Day.of(integer(sent.before_day)))
   save(request, by, may_use_reserve: true, (state, _) => {
-    http.json_of(200, PurgeReply { removed: fleet.purge(edit state, before_day) })
+    http.json_of(200, PurgeReply { removed: upkeep.purge(edit state, before_day) })
   })
 }

@@ -3,10 +3,10 @@
 import tasks
 import ./allowance { Settings }
 import ./budgets { Budget }
-import ./fleet
 import ./fleet/budgeting
 import ./fleet/drivers
 import ./fleet/lists
+import ./fleet/own_holds
 import ./holds { Hold, Outcome, Settlement }
 import ./state { State }
 import ./values { Name }
@@ -51,6 +51,6 @@ test "no read needs much memory, even of the busiest day" {
     _ = state.usage(driver, 0)
     _ = lists.list_holds(state, driver, 0, 0)
     _ = lists.list_standings(state, 0, "")
-    _ = fleet.hold_for(state, driver, 9_600)
+    _ = own_holds.hold_for(state, driver, 9_600)
   })
 }

@@ -1,10 +1,13 @@
-import ./allowance { Settings }
-import ./budgets { Budget }
-import ./fleet/budgeting { put_budget }
-import ./fleet/drivers { put_driver }
-import ./memory
-import ./sweeper
-import ./values { Name }
+import ../allowance { Settings }
+import ../budgets { Budget }
+import ../holds { Hold }
+import ../sweeper
+import ../values { Name }
+import ./budgeting { put_budget }
+import ./drivers { put_driver }
+import ./granting { Placed, request_hold }
+import ./own_holds { cancel, extend, settle }
+import ./upkeep { purge, set_clock }
 
 const usual = Settings { daily_ml: 100_000, daily_fills: 3, blocked: false }
 
