@@ -6,8 +6,17 @@ import ./values { DailyFills, DailyVolume, Volume }
 
 pub data Settings { daily_ml: DailyVolume, daily_fills: DailyFills, blocked: Bool }
 
+// The fuel that one driver has taken in a day, a week or a month.
+pub data Volumes { settled_ml: Size = 0, held_ml: Size = 0 }
+
+pub fn Volumes.available_ml(self, cap_ml: Size) -> Size { max(cap_ml - @settled_ml - @held_ml, 0) }
+
+pub fn Volumes.over_ml(self, cap_ml: Size) -> Int { max(@settled_ml + @held_ml - cap_ml, 0) }
+
 // One driver's use of one day.
 pub data Tally { settled_ml: Size = 0, held_ml: Size = 0, fills: Size = 0 }
+
+pub fn Tally.volumes(self) -> Volumes { Volumes { settled_ml: @settled_ml, held_ml: @held_ml } }
 
 // Adds up those of the holds that are this driver's on this day (R5).
 pub fn tally(stored: [Hold], driver: Str, day: Day, now: Time) -> Tally {
@@ -64,17 +73,10 @@ pub spec fn is_fill(hold: Hold, driver: Str, day: Int, now: Int) -> Bool {
   belongs_to(hold, driver, day) and (is_open(hold, now) or hold.outcome is :settled(_))
 }
 
-pub fn Tally.available_ml(self, daily_ml: DailyVolume) -> Int {
-  max(daily_ml - @settled_ml - @held_ml, 0)
-}
-
-pub fn Tally.over_ml(self, daily_ml: DailyVolume) -> Int {
-  max(@settled_ml + @held_ml - daily_ml, 0)
-}
-
 // R5: A usage adds up to the cap, and never shows fuel both available and over.
 pub proof fn usage_balances(used: Tally, daily_ml: DailyVolume) {
-  spec (available_ml, over_ml) = (used.available_ml(daily_ml), used.over_ml(daily_ml))
+  spec available_ml = used.volumes().available_ml(daily_ml)
+  spec over_ml = used.volumes().over_ml(daily_ml)
   claim used.settled_ml + used.held_ml + available_ml - over_ml == daily_ml
   claim min(available_ml, over_ml) == 0
 }
@@ -99,7 +101,7 @@ pub fn grant(settings: Settings, used: Tally, asked_ml: Volume) -> Decision {
 
   if settings.blocked { return :refused(:blocked) }
   if used.fills >= settings.daily_fills { return :refused(:daily_fills) }
-  available_ml = used.available_ml(settings.daily_ml)
+  available_ml = used.volumes().available_ml(settings.daily_ml)
   if available_ml == 0 { return :refused(:daily_volume) }
   :granted(min(asked_ml, available_ml))
 }

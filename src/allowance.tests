@@ -40,7 +40,7 @@ test "the first reason to refuse is the one that's given" {
 }
 
 test "what's available and what's over are never negative" {
-  used = Tally { settled_ml: 70, held_ml: 30, fills: 2 }
+  used = Tally { settled_ml: 70, held_ml: 30, fills: 2 }.volumes()
   expect (used.available_ml(130), used.over_ml(130)) == (30, 0)
   expect (used.available_ml(100), used.over_ml(100)) == (0, 0)
   expect (used.available_ml(0), used.over_ml(0)) == (0, 100)

@@ -1,25 +1,18 @@
 // A driver's caps on a week's and a month's fuel, and what they leave.
-import ./allowance { Decision }
+import ./allowance { Decision, Volumes }
 import ./periods { Period }
 import ./values { BudgetVolume, Volume }
 
 // None means no cap.
 pub data Budget { weekly_ml: BudgetVolume? = none, monthly_ml: BudgetVolume? = none }
 
-// What one driver has taken in a period (R15).
-pub data Volumes { settled_ml: Size = 0, held_ml: Size = 0 }
-
-// A period's volumes, set against its cap.
+// A week's or a month's volumes, set against its cap (R15).
 pub data Balance { period: Period, cap_ml: BudgetVolume?, used: Volumes }
 
-pub fn Balance.available_ml(self) -> Size? {
-  cap_ml = try @cap_ml
-  max(cap_ml - @used.settled_ml - @used.held_ml, 0)
-}
+pub fn Balance.available_ml(self) -> Size? { @used.available_ml(try @cap_ml) }
 
 pub fn Balance.over_ml(self) -> Int {
-  cap_ml = @cap_ml else return 0
-  max(@used.settled_ml + @used.held_ml - cap_ml, 0)
+  if @cap_ml is some(cap_ml) { @used.over_ml(cap_ml) } else { 0 }
 }
 
 // R17: A balance adds up to its cap, and never shows fuel both available and over.

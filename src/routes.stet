@@ -152,8 +152,8 @@ fn show_usage(
       settled_ml: used.settled_ml,
       held_ml: used.held_ml,
       fills: used.fills,
-      available_ml: used.available_ml(daily_ml),
-      over_ml: used.over_ml(daily_ml),
+      available_ml: used.volumes().available_ml(daily_ml),
+      over_ml: used.volumes().over_ml(daily_ml),
     }
   })
 }

@@ -3,8 +3,8 @@ part usage, totals
 
 import server/saved_state { Tx }
 import server/store
-import ./allowance { Settings, Tally }
-import ./budgets { Balance, Budget, Volumes }
+import ./allowance { Settings, Tally, Volumes }
+import ./budgets { Balance, Budget }
 import ./clock { Day, Time }
 import ./holds { Hold, expiry }
 import ./memory

@@ -6,7 +6,7 @@ pub fn State.balance(self, driver: Str, period: Period, cap_ml: BudgetVolume?) -
   Balance { period, cap_ml, used: @volumes(driver, period) }
 }
 
-fn State.volumes(self, driver: Str, period: Period) -> Volumes {
+pub fn State.volumes(self, driver: Str, period: Period) -> Volumes {
   claim result.held_ml == @held_in(driver, period.first_day, period.last_day)
   claim if @has_true_totals(driver) {
     result.settled_ml == @settled_in(driver, period.first_day, period.last_day)

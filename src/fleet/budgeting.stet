@@ -41,8 +41,9 @@ pub fn standing(state: State, driver: Str, day: Day) -> Standing {
   budget = state.budget_of(driver)
   week = state.balance(driver, periods.week_of(day), budget.weekly_ml)
   month = state.balance(driver, periods.month_of(day), budget.monthly_ml)
-  that_day = state.balance(driver, Period { first_day: day, last_day: day }, daily_ml)
-  day_ml = that_day.available_ml() else panic("a day always has a cap")
+
+  // The day's usage has the same volumes, but it would read every settled hold to count the fills.
+  day_ml = state.volumes(driver, Period { first_day: day, last_day: day }).available_ml(daily_ml)
   available_ml = budgets.least(day_ml, week.available_ml(), month.available_ml())
   Standing { driver, day, available_ml, week, month }
 }
