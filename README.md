@@ -91,4 +91,4 @@ These are about the function that a route calls. Reading the request and writing
       PROGRAM=tmp/main PORT=8081 slow/million_holds.py
 
 ## The code
-In src/, holds.stet, allowance.stet, budgets.stet, periods.stet and clock.stet are the rules as pure functions. The modules in fleet/ apply them to the data in state.stet, whose parts usage.stet and totals.stet add up a day and a period, and sweeper.stet deletes what a purge left. memory.stet says how much may be stored. routes.stet, callers.stet and wire.stet are the HTTP. privacy.stet has only proofs.
+In src/, holds.stet, allowance.stet, budgets.stet, periods.stet and clock.stet are the rules as pure functions. The modules in fleet/ apply them to the data in state.stet, whose parts state/usage.stet and state/volumes.stet add up a day and a period, and sweeper.stet deletes what a purge left. memory.stet says how much may be stored. routes.stet, callers.stet and wire.stet are the HTTP. privacy.stet has only proofs.

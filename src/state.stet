@@ -1,5 +1,5 @@
 // The stored data. It's kept in memory, and each change is synced to disk before it's answered.
-part usage, totals
+part state/usage, state/volumes, state/recount, state/sums, state/caps
 
 import server/saved_state { Tx }
 import server/store
