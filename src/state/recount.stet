@@ -1,6 +1,5 @@
-// What a day's usage and a period's volumes have to equal: a recount of every stored hold. These
-// spec functions are for the claims, and the lemmas after them are for the proofs. Nothing here
-// runs.
+// What a day's usage and a period's volumes have to equal, which is a recount of every stored hold,
+// and the lemmas about that recount. Nothing here runs.
 part of state
 
 // R5, over every stored hold.
@@ -72,6 +71,7 @@ pub proof fn days_add_up(state: State, driver: Str, first_day: Int, last_day: In
   }
 }
 
+// A period with no days that are kept has no volumes.
 proof fn no_days(state: State, driver: Str, first_day: Int, last_day: Int) {
   spec start = max(first_day, state.first_kept_day)
 
@@ -84,6 +84,7 @@ proof fn no_days(state: State, driver: Str, first_day: Int, last_day: Int) {
   sums_to_zero(state, hold => held_between(hold, driver, start, last_day, state.now))
 }
 
+// A period that's a day longer gains that day's usage. No hold is later than day 47,482.
 proof fn one_more_day(state: State, driver: Str, first_day: Int, day: Int) {
   spec start = max(first_day, state.first_kept_day)
 
@@ -115,14 +116,16 @@ proof fn one_more_day(state: State, driver: Str, first_day: Int, day: Int) {
   }
 }
 
-spec fn settled_ml_in(rows: SpecMap<Int, Hold>, driver: Str, day: Int) -> Int {
+// A day's settled volume over just some of the rows, such as those that a walk has still to reach.
+spec fn settled_ml_among(rows: SpecMap<Int, Hold>, driver: Str, day: Int) -> Int {
   rows.entry_list().sum(entry => allowance.adds_to_settled(entry.value, driver, day))
 }
 
-spec fn settled_fills_in(rows: SpecMap<Int, Hold>, driver: Str, day: Int) -> Int {
+spec fn settled_fills_among(rows: SpecMap<Int, Hold>, driver: Str, day: Int) -> Int {
   rows.entry_list().sum(entry => settled_fill(entry.value, driver, day))
 }
 
+// A day's settled holds may be recounted over any rows that include them all.
 proof fn recount_settled(state: State, found: SpecMap<Int, Hold>, driver: Str, day: Int) {
   require every id: Int {
     if found.has(id) { identical(state.holds.row(id), found.get(id)) }
@@ -132,14 +135,15 @@ proof fn recount_settled(state: State, found: SpecMap<Int, Hold>, driver: Str, d
     if state.holds.row(id) is some(hold) and settled_fill(hold, driver, day) != 0 { found.has(id) }
   }
 
-  claim state.settled_ml(driver, day) == settled_ml_in(found, driver, day)
-  claim state.settled_fills(driver, day) == settled_fills_in(found, driver, day)
+  claim state.settled_ml(driver, day) == settled_ml_among(found, driver, day)
+  claim state.settled_fills(driver, day) == settled_fills_among(found, driver, day)
 
-  recount_rows(state, found, hold => allowance.adds_to_settled(hold, driver, day))
-  recount_rows(state, found, hold => settled_fill(hold, driver, day))
+  sums_to_found(state, found, hold => allowance.adds_to_settled(hold, driver, day))
+  sums_to_found(state, found, hold => settled_fill(hold, driver, day))
 }
 
-proof fn one_less(
+// Taking a row away takes just that row's share from each sum.
+proof fn one_row_less(
   rows: SpecMap<Int, Hold>,
   rest: SpecMap<Int, Hold>,
   id: Int,
@@ -149,11 +153,11 @@ proof fn one_less(
 ) {
   require identical(rows.get(id), some(hold))
   require every other: Int { identical(rest.get(other), rows.without(id).get(other)) }
-  claim settled_ml_in(rows, driver, day)
-    == settled_ml_in(rest, driver, day) + allowance.adds_to_settled(hold, driver, day)
-  claim settled_fills_in(rows, driver, day)
-    == settled_fills_in(rest, driver, day) + settled_fill(hold, driver, day)
+  claim settled_ml_among(rows, driver, day)
+    == settled_ml_among(rest, driver, day) + allowance.adds_to_settled(hold, driver, day)
+  claim settled_fills_among(rows, driver, day)
+    == settled_fills_among(rest, driver, day) + settled_fill(hold, driver, day)
 
-  totals_agree(rows.without(id), rest, it => allowance.adds_to_settled(it, driver, day))
-  totals_agree(rows.without(id), rest, it => settled_fill(it, driver, day))
+  sums_agree(rows.without(id), rest, it => allowance.adds_to_settled(it, driver, day))
+  sums_agree(rows.without(id), rest, it => settled_fill(it, driver, day))
 }

@@ -18,11 +18,13 @@ pub fn State.usage(self, driver: Str, day: Day) -> Tally {
   Tally { settled_ml: settled.settled_ml, held_ml: open.held_ml, fills: settled.fills + open.fills }
 }
 
-// It reads one hold at a time, since a day's 9,600 wouldn't fit in what a full server has left.
+// Adds up the day's settled holds. It reads one at a time, since a day's 9,600 wouldn't fit in what
+// a full server has left.
 fn State.settled_tally(self, driver: Str, day: Day) -> Tally {
   claim result.settled_ml == @settled_ml(driver, day)
   claim result.fills == @settled_fills(driver, day)
 
+  // Only this driver's settled holds of this day have this key, and they all do.
   var walk = @holds.all_with_key(it => it.counted, (driver, day_and_time(day, never_expires)))
   prove every id: Int {
     if @holds.row(id) is some(hold) and settled_fill(hold, driver, day) != 0 {
@@ -35,36 +37,38 @@ fn State.settled_tally(self, driver: Str, day: Day) -> Tally {
   var used = Tally {}
   loop {
     // What's been added up and what's still to come make the whole.
-    invariant used.settled_ml + settled_ml_in(walk.rows_left(), driver, day) == all_ml
-    invariant used.fills + settled_fills_in(walk.rows_left(), driver, day) == all_fills
+    invariant used.settled_ml + settled_ml_among(walk.rows_left(), driver, day) == all_ml
+    invariant used.fills + settled_fills_among(walk.rows_left(), driver, day) == all_fills
 
     spec left = walk.rows_left()
     row = walk.next() else break
     hold = row.value()
-    proof one_less(left, walk.rows_left(), row.key(), hold, driver, day)
-    ml = allowance.tally([hold], driver, day, @now).settled_ml
-    used.settled_ml += ml
-    if ml > 0 { used.fills += 1 }
+    proof one_row_less(left, walk.rows_left(), row.key(), hold, driver, day)
+    if hold.settlement() is some(settlement) {
+      used.settled_ml += settlement.ml
+      used.fills += 1
+    }
   }
 
   used
 }
 
-// At most 100 are open, since each was granted within the day's cap on fills.
+// Adds up the day's open holds. There are at most 100, since each was granted within the day's cap
+// on fills.
 fn State.open_tally(self, driver: Str, day: Day) -> Tally {
   claim result.held_ml == @held_ml(driver, day)
   claim result.fills == @holds.sum(hold => open_fill(hold, driver, day, @now))
 
   open = @open_holds(driver, day)
   stored = open.values()
-  proof recount(self, open, stored, hold => allowance.adds_to_held(hold, driver, day, @now))
-  proof recount(self, open, stored, hold => open_fill(hold, driver, day, @now))
+  proof sums_to_listed(self, open, stored, hold => allowance.adds_to_held(hold, driver, day, @now))
+  proof sums_to_listed(self, open, stored, hold => open_fill(hold, driver, day, @now))
   prove @held_ml(driver, day) == stored.sum(hold => allowance.adds_to_held(hold, driver, day, @now))
   prove every hold in stored { hold.outcome is :pending }
   allowance.tally(stored, driver, day, @now)
 }
 
-// A Map shows a proof that none of them comes twice.
+// Returns the day's open holds. A Map shows a proof that none of them comes twice.
 fn State.open_holds(self, driver: Str, day: Day) -> Map<Int, Hold> {
   claim every id, hold in result { @holds.row(id) == some(hold) and hold.outcome is :pending }
   claim every id: Int {

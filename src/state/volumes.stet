@@ -1,5 +1,6 @@
-// A driver's volumes over a period. It reads no settled hold, since a month can have 297,600 of one
-// driver's, and reading even 3,100 would hold up every pump for 7 ms.
+// A driver's volumes over a period. The settled volume comes from the running total that an index
+// keeps for each day, since a month can have 297,600 of one driver's settled holds, and reading
+// even 3,100 would hold up every pump for 7 ms.
 part of state
 
 pub fn State.balance(self, driver: Str, period: Period, cap_ml: BudgetVolume?) -> Balance {
