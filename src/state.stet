@@ -1,5 +1,5 @@
 // The stored data. It's kept in memory, and each change is synced to disk before it's answered.
-part state/usage, state/volumes, state/recount, state/sums, state/caps
+part state/rules, state/caps, state/usage, state/volumes, state/recount, state/sums
 
 import server/saved_state { Tx }
 import server/store
@@ -99,141 +99,12 @@ HoldIndexes is store.Indexes<Int, Hold> {
 pub State is saved_state.Stored {
   // This runs after every change. If a rule is broken, nothing is saved.
   fn rules(before: State, after: State, edit tx: Tx) {
-    State { now, drivers, budgets, holds, last_id, first_kept_day } = after
-
-    kept_time = tx.keeps_rule("time never goes back", before.now <= now)
-    proved require kept_time
-
-    none_removed = drivers.all_changes(before.drivers, (_, _, settings) => settings is not none)
-    kept_drivers = tx.keeps_rule("a driver is never deleted", none_removed)
-    proved require kept_drivers
-
-    ids_are_new = holds.all_changes(before.holds, (id, old_hold, new_hold) => {
-      hold = new_hold else return true
-      old_hold is not none or (hold.id == id and before.last_id < id <= last_id)
-    })
-
-    kept_ids = tx.keeps_rule("an id is never reused", ids_are_new and before.last_id <= last_id)
-    proved require kept_ids
-
-    start_open = holds.all_changes(before.holds, (_, old_hold, new_hold) => {
-      hold = new_hold else return true
-      old_hold is not none
-        or (hold.outcome is :pending and hold.created_at == now and hold.expires_at() == now + 900)
-    })
-
-    kept_starts = tx.keeps_rule("a new hold is open, and dated now", start_open)
-    proved require kept_starts
-
-    // Testing the caps and the budget would add everything up again for each new hold, so they're
-    // left to their proofs. Only tests skip those.
-    if tx.skips_proof {
-      within_caps = holds.all_changes(before.holds, (_, old_hold, new_hold) => {
-        hold = new_hold else return true
-        old_hold is not none or after.is_within_caps(hold.driver)
-      })
-
-      tx.guard_rule("a new hold leaves its driver within the caps", within_caps)
-
-      within_budget = holds.all_changes(before.holds, (_, old_hold, new_hold) => {
-        hold = new_hold else return true
-        old_hold is not none or after.is_within_budget(hold.driver)
-      })
-
-      tx.guard_rule("a new hold leaves its driver within the budget", within_budget)
-    } else {
-      proved require if before.is_valid() {
-        every id: Int {
-          if before.holds.row(id) is none and holds.row(id) is some(hold) {
-            after.keeps_caps(hold.driver)
-          }
-        }
-      }
-
-      proved require if before.is_valid() {
-        every id: Int {
-          if before.holds.row(id) is none and holds.row(id) is some(hold) {
-            if before.has_true_totals(hold.driver) { after.keeps_budget(hold.driver) }
-          }
-        }
-      }
-    }
-
-    ends_once = holds.all_changes(before.holds, (_, old_hold, new_hold) => {
-      was = old_hold else return true
-      hold = new_hold else return true
-      was.outcome is :pending
-        and (hold == Hold { ..was, outcome: hold.outcome }
-          or hold == Hold { ..was, extra_seconds: hold.extra_seconds })
-    })
-
-    kept_outcomes =
-      tx.keeps_rule("a hold changes only by being extended, or by ending once", ends_once)
-    proved require kept_outcomes
-
-    stay_expired = holds.all_changes(before.holds, (_, old_hold, new_hold) => {
-      was = old_hold else return true
-      hold = new_hold else return true
-      now < was.expires_at() or hold.expires_at() == was.expires_at()
-    })
-
-    kept_expired = tx.keeps_rule("an expired hold never opens again", stay_expired)
-    proved require kept_expired
-
-    only_later = holds.all_changes(before.holds, (_, old_hold, new_hold) => {
-      was = old_hold else return true
-      hold = new_hold else return true
-      was.expires_at() <= hold.expires_at()
-    })
-
-    kept_expiries = tx.keeps_rule("an expiry never moves earlier", only_later)
-    proved require kept_expiries
-
-    settled_now = holds.all_changes(before.holds, (_, _, new_hold) => {
-      hold = new_hold else return true
-      :settled(settlement) = hold.outcome else return true
-      settlement.at == now and settlement.late == (now >= hold.expires_at())
-    })
-
-    kept_dates = tx.keeps_rule("a settlement has its true time and lateness", settled_now)
-    proved require kept_dates
-
-    purge_is_old = first_kept_day == before.first_kept_day
-      or before.first_kept_day < first_kept_day <= after.today() - 90
-    kept_recent = tx.keeps_rule("a purge is final, and spares the last 90 days", purge_is_old)
-    proved require kept_recent
-
-    only_purged = holds.all_changes(before.holds, (_, old_hold, new_hold) => {
-      was = old_hold else return true
-      new_hold is not none or was.day() < first_kept_day
-    })
-
-    kept_holds = tx.keeps_rule("only a purged hold is removed", only_purged)
-    proved require kept_holds
-
-    by_manager = tx.user_id == "admin"
-    only_manager = by_manager
-      or (now == before.now
-        and first_kept_day == before.first_kept_day
-        and drivers.all_changes(before.drivers, (_, _, _) => false))
-    kept_manager =
-      tx.keeps_rule("only the manager sets the time or a driver, or purges", only_manager)
-    proved require kept_manager
-
-    budgets_by_manager = by_manager or budgets.all_changes(before.budgets, (_, _, _) => false)
-    kept_budgets = tx.keeps_rule("only the manager sets a budget", budgets_by_manager)
-    proved require kept_budgets
-
-    only_its_pump = holds.all_changes(before.holds, (_, _, new_hold) => {
-      hold = new_hold else return true
-      (hold.pump == tx.user_id and hold.pump.starts_with("pump-"))
-        or (by_manager and hold.outcome is :cancelled)
-    })
-
-    kept_pump =
-      tx.keeps_rule("a hold is its pump's, though the manager may cancel it", only_its_pump)
-    proved require kept_pump
-
+    time_and_driver_rules(before, after, edit tx)
+    new_hold_rules(before, after, edit tx)
+    cap_rules(before, after, edit tx)
+    edited_hold_rules(before, after, edit tx)
+    purge_rules(before, after, edit tx)
+    caller_rules(before, after, edit tx)
     if not tx.skips_proof {
       proved require if before.is_valid() { after.is_valid() }
     }

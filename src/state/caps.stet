@@ -1,5 +1,33 @@
-// Whether a driver is within the caps and the budget, which two of the store's rules ask.
+// The two rules that a new hold leaves its driver within the day's caps, and within the budget.
 part of state
+
+// Testing them would add everything up again for each new hold, so they're left to their proofs.
+// Only tests skip those.
+inline fn cap_rules(before: State, after: State, edit tx: Tx) {
+  if tx.skips_proof {
+    within_caps = all_new_holds(before, after, (_, hold) => after.is_within_caps(hold.driver))
+    tx.guard_rule("a new hold leaves its driver within the caps", within_caps)
+
+    within_budget = all_new_holds(before, after, (_, hold) => after.is_within_budget(hold.driver))
+    tx.guard_rule("a new hold leaves its driver within the budget", within_budget)
+  } else {
+    proved require if before.is_valid() {
+      every id: Int {
+        if before.holds.row(id) is none and after.holds.row(id) is some(hold) {
+          after.keeps_caps(hold.driver)
+        }
+      }
+    }
+
+    proved require if before.is_valid() {
+      every id: Int {
+        if before.holds.row(id) is none and after.holds.row(id) is some(hold) {
+          if before.has_true_totals(hold.driver) { after.keeps_budget(hold.driver) }
+        }
+      }
+    }
+  }
+}
 
 // Whether the driver exists, isn't blocked, and has passed neither of today's caps.
 spec fn State.keeps_caps(self, driver: Str) -> Bool {
