@@ -1,26 +1,14 @@
-import ./holds { Outcome, Settlement }
-
-fn hold_of(driver: Str, created_at: Time, ml: Volume, outcome: Outcome = :pending) -> Hold {
-  Hold {
-    id: 1,
-    pump: "pump-a",
-    ref: "r",
-    driver,
-    asked_ml: ml,
-    granted_ml: ml,
-    created_at,
-    outcome,
-  }
-}
+import ./holds { Settlement }
+import ./samples { hold_of }
 
 test "a tally takes one driver's open and settled holds of one day, in any order" {
   stored = [
-    hold_of("ann", 86_399, 1),  // open
-    hold_of("ann", 0, 10, :settled(Settlement { ml: 20, at: 86_400, late: true })),
-    hold_of("ann", 85_500, 100),  // just expired
-    hold_of("ann", 86_399, 1_000, :cancelled),
-    hold_of("ann", 86_400, 10_000),  // the next day's
-    hold_of("Ann", 86_399, 100_000),
+    hold_of(1, created_at: 86_399, ml: 1),  // open
+    hold_of(2, :settled(Settlement { ml: 20, at: 86_400, late: true }), created_at: 0, ml: 10),
+    hold_of(3, created_at: 85_500, ml: 100),  // just expired
+    hold_of(4, :cancelled, created_at: 86_399, ml: 1_000),
+    hold_of(5, created_at: 86_400, ml: 10_000),  // the next day's
+    hold_of(6, created_at: 86_399, ml: 100_000, driver: "Ann"),
   ]
 
   expect tally(stored, "ann", 0, 86_400) == Tally { settled_ml: 20, held_ml: 1, fills: 2 }

@@ -1,21 +1,9 @@
 // Each test breaks a rule in `State.rules` on purpose, so that it's noticed if one is weakened. It
 // names the rule that has to object, since another could otherwise hide the loss.
 import ./holds { ExtraSeconds, Outcome, Settlement }
+import ./samples { hold_of }
 
 const noon = 92 * 86_400 + 43_200  // The changes are made then.
-
-fn hold_of(id: HoldId, outcome: Outcome = :pending, created_at: Time = 86_400) -> Hold {
-  Hold {
-    id,
-    pump: "pump-a",
-    ref: "r{id}",
-    driver: "ann",
-    asked_ml: 9,
-    granted_ml: 9,
-    created_at,
-    outcome,
-  }
-}
 
 fn settled(ml: Int, at: Time = noon, late: Bool = true) -> Outcome {
   :settled(Settlement { ml, at, late })

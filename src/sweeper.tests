@@ -1,19 +1,9 @@
-import ./holds { Hold }
+import ./samples { hold_of }
 
 test "a sweep takes a batch of purged holds at a time, and stops at the first kept day" {
   var state = State { first_kept_day: 1 }
   for id, created_at in [0, 1, 86_399, 86_400] {
-    hold = Hold {
-      id,
-      pump: "pump-a",
-      ref: "r{id}",
-      driver: "ann",
-      asked_ml: 1,
-      granted_ml: 1,
-      created_at,
-    }
-
-    state.holds.insert(id, hold)
+    state.holds.insert(id, hold_of(id, created_at: created_at))
   }
 
   sweep(edit state, 2)

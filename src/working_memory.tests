@@ -8,6 +8,7 @@ import ./fleet/drivers
 import ./fleet/lists
 import ./fleet/own_holds
 import ./holds { Hold, Outcome, Settlement }
+import ./samples { hold_of }
 import ./state { State }
 import ./values { Name }
 
@@ -25,18 +26,8 @@ fn busiest_day(outcome: Outcome) -> State {
 
   budgeting.put_budget(edit state, driver, Budget { weekly_ml: 1_000_000, monthly_ml: 1_000_000 })
   for id in 1..=9_600 {
-    created_at = (id - 1) / 100 * 900
-    ref = id.zero_pad(64)
-    state.holds.insert(id, Hold {
-      id,
-      pump,
-      ref,
-      driver,
-      asked_ml: 1,
-      granted_ml: 1,
-      created_at,
-      outcome,
-    })
+    hold = hold_of(id, outcome, created_at: (id - 1) / 100 * 900, ml: 1, driver: driver, pump: pump)
+    state.holds.insert(id, Hold { ..hold, ref: id.zero_pad(64) })
   }
 
   state

@@ -1,6 +1,7 @@
 import ../allowance { Settings }
 import ../budgets { Budget }
 import ../holds { Hold }
+import ../samples { hold_of }
 import ../sweeper
 import ../values { Name }
 import ./budgeting { put_budget }
@@ -122,18 +123,7 @@ test "each purged hold that's swept makes room in memory for another" {
 // Stores cancelled holds without asking for them, which is much quicker.
 fn stock(edit state: State, pump: Str, count: Int) {
   for id in state.last_id + 1..=state.last_id + count {
-    hold = Hold {
-      id,
-      pump,
-      ref: "stock-{id}",
-      driver: "bo",
-      asked_ml: 1,
-      granted_ml: 1,
-      created_at: state.now,
-      outcome: :cancelled,
-    }
-
-    state.holds.insert(id, hold)
+    state.holds.insert(id, hold_of(id, :cancelled, state.now, driver: "bo", pump: pump))
   }
 
   state.last_id += count
