@@ -3,7 +3,8 @@
 import json
 import server/scenarios { Reply, kill, start }
 import ./clients {
-  ask, client, extend, outcome, purge, put_budget, put_driver, set_clock, settle, with_server,
+  ask, cancel, client, extend, outcome, purge, put_budget, put_driver, set_clock, settle,
+  with_server,
 }
 
 with scenarios
@@ -16,6 +17,9 @@ test "the owner's example" {
     an_extension_keeps_a_hold_open()
     an_expired_hold_can_only_be_settled()
     a_purge_frees_the_refs()
+    a_hold_is_repeated_and_cancelled()
+    a_blocked_driver_still_sees_her_holds()
+    the_clock_never_goes_back()
   })
 }
 
@@ -163,3 +167,36 @@ fn a_purge_frees_the_refs() {
     `{"driver":"ann","day":4,"settled_ml":0,"held_ml":0,"fills":0,"available_ml":100000,"over_ml":0}`,
   )
 }
+
+fn a_hold_is_repeated_and_cancelled() {
+  expect_reply(
+    ask("pump-b", "b2", "ann", 100_000),
+    200,
+    `{"id":6,"state":"open","granted_ml":100000,"expires_at":8383398}`,
+  )
+  expect outcome(ask("pump-b", "b2", "ann", 90_000)) == "409 ref_conflict"
+  expect_reply(
+    cancel("admin", 6),
+    200,
+    `{"id":6,"state":"cancelled","granted_ml":100000,"late":false}`,
+  )
+  expect outcome(settle("pump-b", 6, 55_000)) == "409 cancelled"
+}
+
+fn a_blocked_driver_still_sees_her_holds() {
+  expect_reply(
+    put_driver("ann", 100_000, 3, blocked: true),
+    200,
+    `{"name":"ann","daily_ml":100000,"daily_fills":3,"blocked":true}`,
+  )
+  expect outcome(ask("pump-a", "a1", "ann", 60_000)) == "409 blocked"
+  expect_reply(
+    client("ann").get("/drivers/ann/holds"),
+    200,
+    `{"holds":[{"id":6,"pump":"pump-b","ref":"b2","driver":"ann","asked_ml":100000,`
+      + `"granted_ml":100000,"day":97,"created_at":8382498,"expires_at":8383398,`
+      + `"state":"cancelled","settled_ml":null,"settled_at":null,"late":false}],"next":null}`,
+  )
+}
+
+fn the_clock_never_goes_back() { expect outcome(set_clock(8_382_497)) == "409 clock_backward" }
