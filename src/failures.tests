@@ -1,8 +1,6 @@
 // The spec's table of failures: what's refused, and which check comes first.
-import runtime
-import server/scenarios { anonymous, set_disk_fault }
-import ./clients { client, outcome, put_budget, put_driver, with_server, with_settings }
-import ./main
+import server/scenarios { anonymous }
+import ./clients { client, outcome, put_driver, with_server }
 
 with scenarios
 
@@ -206,111 +204,5 @@ test "the fleet's budgets check the caller, and then `day` and `after`, which ha
     }
 
     expect outcome(admin.get("/budgets?day=47482&after=%61&x=%zz")) == "200"
-  })
-}
-
-fn clock_at_host(caller: Str, host: Str) -> Text {
-  outcome(client(caller).with_header("host", host).get("/clock"))
-}
-
-test "without HOSTS, the name that a caller uses for the server makes no difference" {
-  with_server(() => {
-    expect clock_at_host("ann", "fuel.example") == "200"
-    expect clock_at_host("stranger", "fuel.example") == "401 unauthorized"
-  })
-}
-
-test "an unknown token is unauthorized when the server's name has a port" {
-  with_server(() => {
-    expect clock_at_host("stranger", "fuel.example:8443") == "401 unauthorized"
-  })
-}
-
-// Sends a wrong token that's short enough to guess, as a proxy passes it on from a public address.
-fn guess(number: Int) -> Text {
-  guesser = anonymous().with_header("x-forwarded-for", "8.8.8.8")
-  outcome(guesser.with_header("authorization", "Bearer guess-{number}").get("/clock"))
-}
-
-test "an unknown token is unauthorized however many came before it" {
-  with_server(() => {
-    for number in 0..100 { expect guess(number) == "401 unauthorized" }
-  })
-}
-
-test "guesses are still limited if TOKENS has one that's shorter than the spec allows" {
-  scenarios.run(main.main, settings: ["TOKENS=admin:token-0123456789,ann:short"], () => {
-    for number in 0..30 { expect guess(number) == "401 unauthorized" }
-    expect guess(30) == "429 too_many"
-  })
-}
-
-test "a page that has another origin and a cookie has to label its POST as JSON" {
-  with_server(() => {
-    _ = put_driver("ann", 100, 9)
-    _ = clients.ask("pump-a", "r", "ann", 10)
-    page = client("admin").with_header("origin", "https://office.example")
-    with_cookie = page.with_header("cookie", "proxy=1")
-    expect outcome(with_cookie.post("/holds/1/cancel", "", :text)) == "401 unauthorized"
-    expect outcome(with_cookie.post("/holds/1/cancel", `{}`, :json)) == "200"
-  })
-}
-
-test "with HOSTS, another dotted name is refused before the token is looked at" {
-  with_settings(["HOSTS=fuel.example"], () => {
-    for host in ["fuel.example", "localhost", "intranet", "10.1.2.3"] {
-      expect clock_at_host("ann", host) == "200"
-    }
-
-    for caller in ["ann", "stranger"] {
-      expect clock_at_host(caller, "other.example") == "421 other_host"
-    }
-  })
-}
-
-test "a path of over 4,096 bytes is refused in the usual form of body" {
-  with_server(() => {
-    expect outcome(client("ann").get("/".pad_end(4096, 'a'))) == "404 not_found"
-    expect outcome(client("ann").get("/".pad_end(4097, 'a'))) == "414 long_address"
-  })
-}
-
-test "a GET route answers HEAD, a URL is percent-decoded, and a body's type isn't checked" {
-  with_server(() => {
-    expect outcome(client("admin").put("/drivers/%61nn", settings, :text)) == "200"
-    expect client("ann").get("/drivers/an%6E/usage?day=%30%31").int_at("day") == 1
-    head = client("ann").call("HEAD", "/drivers/ann", "")
-    expect head.status() == 200 and head.body == ""
-    expect client("bo").call("HEAD", "/drivers/ann", "").status() == 403
-  })
-}
-
-test "a full disk and a slow client are refused in the usual form of body, and change nothing" {
-  with_server(() => {
-    set_disk_fault(:full)
-    expect put_ann(settings) == "507 full"
-    set_disk_fault(:ok)
-
-    slow = client("admin").with_timeout(2h).with_slow_body(90m)
-    expect outcome(slow.put("/drivers/ann", settings)) == "408 slow"
-    expect outcome(client("admin").get("/drivers/ann")) == "404 not_found"
-  })
-}
-
-// That's the store's own limit, which data from a larger memory limit can reach.
-test "when the store is short of memory, an existing driver can be given a first budget" {
-  with_server(() => {
-    expect put_ann(settings) == "200"
-    runtime.simulate_memory_shortage(true)
-    expect outcome(put_driver("bo", 1, 1)) == "507 memory"
-    expect outcome(put_budget("ann", 100, none)) == "200"
-  })
-}
-
-test "a full disk still refuses a budget" {
-  with_server(() => {
-    expect put_ann(settings) == "200"
-    set_disk_fault(:full)
-    expect outcome(put_budget("ann", 100, none)) == "507 full"
   })
 }

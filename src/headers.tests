@@ -1,7 +1,7 @@
 // Of a call's headers, the spec lets only its token decide the answer. The server library has
 // checks of its own on those that a proxy or a browser adds.
 import server/scenarios { TestClient, anonymous }
-import ./clients { ask, client, put_driver, settle, with_server }
+import ./clients { ask, client, outcome, put_driver, settle, with_server, with_settings }
 
 with scenarios
 
@@ -71,6 +71,46 @@ test "a proxy's and a browser's headers change no answer, unless the call looks 
           }
         }
       }
+    }
+  })
+}
+
+test "a page that has another origin and a cookie has to label its POST as JSON" {
+  with_server(() => {
+    _ = put_driver("ann", 100, 9)
+    _ = ask("pump-a", "r", "ann", 10)
+    page = client("admin").with_header("origin", "https://office.example")
+    with_cookie = page.with_header("cookie", "proxy=1")
+    expect outcome(with_cookie.post("/holds/1/cancel", "", :text)) == "401 unauthorized"
+    expect outcome(with_cookie.post("/holds/1/cancel", `{}`, :json)) == "200"
+  })
+}
+
+fn clock_at_host(caller: Str, host: Str) -> Text {
+  outcome(client(caller).with_header("host", host).get("/clock"))
+}
+
+test "without HOSTS, the name that a caller uses for the server makes no difference" {
+  with_server(() => {
+    expect clock_at_host("ann", "fuel.example") == "200"
+    expect clock_at_host("stranger", "fuel.example") == "401 unauthorized"
+  })
+}
+
+test "an unknown token is unauthorized when the server's name has a port" {
+  with_server(() => {
+    expect clock_at_host("stranger", "fuel.example:8443") == "401 unauthorized"
+  })
+}
+
+test "with HOSTS, another dotted name is refused before the token is looked at" {
+  with_settings(["HOSTS=fuel.example"], () => {
+    for host in ["fuel.example", "localhost", "intranet", "10.1.2.3"] {
+      expect clock_at_host("ann", host) == "200"
+    }
+
+    for caller in ["ann", "stranger"] {
+      expect clock_at_host(caller, "other.example") == "421 other_host"
     }
   })
 }
