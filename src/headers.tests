@@ -20,6 +20,7 @@ const calls: List<(Text, Text, Text)> = [
   ("GET", "/holds/1", ""),
   ("POST", "/holds/1/settle", `{"ml":7}`),
   ("POST", "/holds/2/cancel", ""),
+  ("POST", "/holds/3/extend", ""),
   ("POST", "/purge", `{"before_day":0}`),
 ]
 
@@ -48,7 +49,7 @@ test "a proxy's and a browser's headers change no answer, unless the call looks 
   set_time_limit(120s)
   with_server(() => {
     _ = put_driver("ann", 100, 9)
-    for ref in ["settled", "cancelled"] { _ = ask("pump-a", ref, "ann", 10) }
+    for ref in ["settled", "cancelled", "open"] { _ = ask("pump-a", ref, "ann", 10) }
     _ = (settle("pump-a", 1, 7), clients.cancel("pump-a", 2))
 
     strangers: List<TestClient> = [

@@ -1,6 +1,8 @@
-// A service that caps the fuel that each driver of a fleet takes in a day (SPEC.md).
+// A service that caps the fuel that each driver of a fleet takes in a day, a week and a month
+// (SPEC.md).
 //
-// Settings: PORT, DATA (the data folder), and TOKENS (name:token pairs, split by commas).
+// Settings: PORT, DATA (the data folder), TOKENS (name:token pairs, split by commas), and
+// STET_MEMORY (the memory limit, which decides how many holds and drivers fit).
 
 import cores
 import settings

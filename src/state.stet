@@ -51,12 +51,13 @@ pub proof fn new_state_is_valid() { claim State {}.is_valid() }
 
 pub const database = saved_state.Database<State>.new()
 
-// Usage and the limits are counted from these, so there's no running total to get out of step.
+// Usage and the limits are counted from these. `driver_day` and `charged` also keep a running total
+// for each key, which the store updates with the rows. That those are right is only tested.
 pub data HoldIndexes {
   ref: store.Index<(Text, Text)>,  // (pump, ref)
   day: store.Index<Int>,
   pump_day: store.Index<(Text, Int)>,
-  driver_day: store.Index<(Text, Int)>,  // It also adds up the settled volumes.
+  driver_day: store.Index<(Text, Int)>,  // Its total is the day's settled volume.
 
   // (pump, expires_at), for the holds that are open or expired.
   pending: store.Index<(Text, Int)>,

@@ -1,5 +1,6 @@
-// Frees the memory and disk that purged holds take. No answer depends on how far it has got, and
-// after a restart it goes on from what's left.
+// Frees the memory and disk that purged holds take. A purged hold is charged for memory until it's
+// swept, so whether a new hold or driver gets 507 `memory` depends on how far this has got. No
+// other answer does. After a restart it goes on from what's left.
 import server/rules
 import ./fleet/terms { kept_hold }
 import ./state { State, database }
