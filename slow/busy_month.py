@@ -10,33 +10,30 @@ import sys
 import time
 
 sys.path.insert(0, os.path.join(os.path.dirname(__file__), "..", "test"))
-from harness import DAY, Client, Server, asking, caps, together
+from harness import DAY, Client, Server, all_succeed, asking, caps, connect
 
 PUMPS = [f"pump-{n}" for n in range(10)]
 BUSY = [f"busy-{n:03}".ljust(64, "d") for n in range(100)]
 BUSIEST, IDLE, UNCAPPED = (name.ljust(64, "d") for name in ["a-busiest", "idle", "uncapped"])
 
 
-def ask_for_100(pumps, driver, batch):
-    answers = together(pumps, [asking(f"{batch}-{n}", driver) for n in range(100)])
-    return [hold["id"] for _, hold in answers]
+def ask_for_100(connections, driver, batch):
+    return all_succeed([(PUMPS[n % 10], asking(f"{batch}-{n}", driver)) for n in range(100)], connections, status=201)
 
 
-def settle(pumps, ids):
-    answers = together(pumps, [("POST", f"/holds/{id}/settle", {"ml": 1}) for id in ids])
-    assert all(status == 200 for status, _ in answers), answers
+def settle(connections, holds):
+    all_succeed([(hold["pump"], ("POST", f"/holds/{hold['id']}/settle", {"ml": 1})) for hold in holds], connections)
 
 
-def fill_day(admin, pumps, day):
+def fill_day(admin, connections, day):
     admin.ok("PUT", "/clock", {"now": day * DAY})
     for n, driver in enumerate(BUSY):
-        settle(pumps, ask_for_100(pumps, driver, f"{day}-busy-{n}"))
+        settle(connections, ask_for_100(connections, driver, f"{day}-busy-{n}"))
     expired = []
     for n in range(96):
-        expired.append(ask_for_100(pumps, BUSIEST, f"{day}-{n}"))
+        expired += ask_for_100(connections, BUSIEST, f"{day}-{n}")
         admin.ok("PUT", "/clock", {"now": day * DAY + 900 * (n + 1)})
-    for ids in expired:
-        settle(pumps, ids)
+    settle(connections, expired)
 
 
 def median_ms(what, call):
@@ -59,10 +56,11 @@ with Server(PUMPS) as server:
         admin.ok("PUT", f"/drivers/{driver}", caps())
     for driver in [*BUSY, BUSIEST, IDLE]:
         admin.ok("PUT", f"/drivers/{driver}/budget", {"weekly_ml": 10**9, "monthly_ml": 10**9})
-    pumps = [Client(name) for _ in range(10) for name in PUMPS]
+    connections = connect(100)
     for day in range(30):
-        fill_day(admin, pumps, day)
+        fill_day(admin, connections, day)
 
+    pumps = [Client(name) for name in PUMPS]
     hold_ms("a driver with no budget", pumps[0], UNCAPPED)
     idle = hold_ms("an idle driver", pumps[1], IDLE)
     assert hold_ms("a busy driver", pumps[2], BUSY[0]) < idle + 3

@@ -9,7 +9,7 @@ import time
 from contextlib import contextmanager
 
 sys.path.insert(0, os.path.join(os.path.dirname(__file__), "..", "test"))
-from harness import DAY, Client, Server, asking, caps, together
+from harness import DAY, Client, Server, all_succeed, asking, caps, connect
 
 PUMPS = [f"pump-{n}".ljust(64, "p") for n in range(11)]  # The last one stays empty.
 DRIVERS = [f"driver-{n}".ljust(64, "d") for n in range(32)]
@@ -29,11 +29,10 @@ def request(turn, slot):
 
 def fill(admin, pumps, turns, start):
     """Gives each pump 32 holds a turn, and lets them expire. The last turn's are left open."""
-    clients = [Client(pump) for pump in pumps for _ in range(32)]
+    connections = connect(32 * len(pumps))
     for turn in range(turns):
         admin.ok("PUT", "/clock", {"now": start + 900 * turn})
-        answers = together(clients, [request(turn, slot) for _ in pumps for slot in range(32)])
-        assert all(status == 201 for status, _ in answers), answers
+        all_succeed([(pump, request(turn, slot)) for pump in pumps for slot in range(32)], connections, status=201)
 
 
 with Server(PUMPS, STET_MEMORY="1120M") as server:  # as README.md recommends

@@ -2,15 +2,14 @@
 """The busiest day that a driver can have is still read, and still refuses a hold, when memory is full."""
 import os
 
-from crowding import all_succeed, call_all
-from harness import NO_MEMORY, Server, asking, caps
+from harness import NO_MEMORY, Server, all_succeed, asking, caps, together
 
 PUMPS = [f"pump-{n}".ljust(64, "p") for n in range(8)]
 BUSY, OTHER = "b" * 64, "o" * 64
 
 
 def ask_for_100(pumps, driver):
-    return call_all([(pump, asking(os.urandom(32).hex(), driver)) for pump in pumps for _ in range(25)])
+    return together([(pump, asking(os.urandom(32).hex(), driver)) for pump in pumps for _ in range(25)])
 
 
 with Server(PUMPS, STET_MEMORY="32M"):
@@ -26,4 +25,4 @@ with Server(PUMPS, STET_MEMORY="32M"):
     # Several at once, since they share what memory is left.
     for usage in all_succeed([("admin", ("GET", f"/drivers/{BUSY}/usage"))] * 8):
         assert (usage["settled_ml"], usage["fills"]) == (9_600, 9_600)
-    assert call_all([(PUMPS[0], asking("one-more", BUSY))]) == [(409, {"error": "daily_fills"})]
+    assert together([(PUMPS[0], asking("one-more", BUSY))]) == [(409, {"error": "daily_fills"})]

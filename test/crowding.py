@@ -3,10 +3,9 @@ import random
 import string
 from dataclasses import dataclass
 
-from harness import DAY, NO_MEMORY, Client, Server, asking, caps, soon_granted
+from harness import DAY, NO_MEMORY, Client, Server, all_succeed, asking, caps, soon_granted, together
 
 CHARACTERS = string.ascii_letters + string.digits
-CONNECTIONS = 8
 
 
 @dataclass
@@ -46,25 +45,6 @@ def new_names(rng, size, prefix=""):
             yield name
 
 
-def call_all(calls):
-    """Makes each (caller, call), several at once, and returns their answers."""
-    answers, clients = [], [Client("admin") for _ in range(min(CONNECTIONS, len(calls)))]
-    for start in range(0, len(calls), CONNECTIONS):
-        batch = list(zip(clients, calls[start : start + CONNECTIONS]))
-        for client, (caller, call) in batch:
-            client.name = caller
-            client.send(*call)
-        answers += [client.receive() for client, _ in batch]
-    return answers
-
-
-def all_succeed(calls):
-    answers = call_all(calls)
-    for call, answer in zip(calls, answers):
-        assert answer[0] == 200, (call, answer)
-    return [body for _, body in answers]
-
-
 class Run:
     def __init__(self, rng, fleet):
         self.rng, self.fleet, self.now = rng, fleet, 1_800_000_000
@@ -90,7 +70,7 @@ class Run:
         while True:
             self.advance(self.fleet.step)
             pumps = [self.rng.choice(self.pumps) for _ in range(32 if self.fleet.step >= 900 else 10)]
-            answers = call_all([(pump, self.request()) for pump in pumps])
+            answers = together([(pump, self.request()) for pump in pumps])
             if all(answer == NO_MEMORY for answer in answers):
                 return made
             for answer in answers:

@@ -3,7 +3,7 @@
 import os
 import time
 
-from harness import DAY, Client, Server, asking, caps, together
+from harness import DAY, Client, Server, asking, caps, connect, together
 
 
 def advance(admin, seconds):
@@ -12,13 +12,12 @@ def advance(admin, seconds):
 
 def fill(pump, driver):
     """Asks for holds until memory is full, and returns how many were made."""
-    # So small a server runs few calls at once, and may turn more away with 503.
-    admin, clients, made = Client("admin"), [Client(pump) for _ in range(8)], 0
+    admin, connections, made = Client("admin"), connect(8), 0
     while True:
         advance(admin, 900)
-        answers = together(clients, [asking(os.urandom(32).hex(), driver) for _ in clients])
+        answers = together([(pump, asking(os.urandom(32).hex(), driver)) for _ in range(8)], connections)
         created = sum(status == 201 for status, _ in answers)
-        assert answers.count((507, {"error": "memory"})) == len(clients) - created, answers
+        assert answers.count((507, {"error": "memory"})) == 8 - created, answers
         if created == 0:
             return made
         made += created

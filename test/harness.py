@@ -9,6 +9,7 @@ import time
 PORT = int(os.environ["PORT"])
 DAY = 86_400
 NO_MEMORY = (507, {"error": "memory"})
+FEW = 8  # calls at once. A server with little memory may turn more away with 503.
 
 
 def token_of(name):
@@ -55,18 +56,17 @@ class Server:
         self.process.wait()
 
 
-class Client:
-    """One caller's connection. An answer is its status and its JSON."""
+class Connection:
+    """An answer is its status and its JSON."""
 
-    def __init__(self, name):
-        self.name = name
+    def __init__(self):
         self.socket = socket.create_connection(("127.0.0.1", PORT), timeout=60)
         self.answers = self.socket.makefile("rb")
 
-    def send(self, method, path, body=None):
+    def send(self, caller, method, path, body=None):
         text = "" if body is None else body if isinstance(body, str) else json.dumps(body)
         self.socket.sendall(
-            f"{method} {path} HTTP/1.1\r\nhost: localhost\r\nauthorization: Bearer {token_of(self.name)}\r\n"
+            f"{method} {path} HTTP/1.1\r\nhost: localhost\r\nauthorization: Bearer {token_of(caller)}\r\n"
             f"content-length: {len(text)}\r\n\r\n{text}".encode()
         )
 
@@ -79,9 +79,16 @@ class Client:
                 size = int(line.split(b":")[1])
         return int(status_line.split()[1]), json.loads(self.answers.read(size))
 
+
+class Client:
+    """One caller, who makes one call at a time."""
+
+    def __init__(self, name):
+        self.name, self.connection = name, Connection()
+
     def call(self, method, path, body=None):
-        self.send(method, path, body)
-        return self.receive()
+        self.connection.send(self.name, method, path, body)
+        return self.connection.receive()
 
     def ok(self, method, path, body=None):
         status, answer = self.call(method, path, body)
@@ -89,12 +96,27 @@ class Client:
         return answer
 
 
-def together(clients, calls):
-    """Makes the calls at once, each on a connection of its own, and returns their answers."""
-    assert len(calls) <= len(clients)
-    for client, call in zip(clients, calls):
-        client.send(*call)
-    return [client.receive() for client, _ in zip(clients, calls)]
+def connect(count):
+    return [Connection() for _ in range(count)]
+
+
+def together(calls, connections=None):
+    """Makes each (caller, call), as many at once as there are connections, and returns their answers in order."""
+    connections, answers = connections or connect(min(FEW, len(calls))), []
+    while len(answers) < len(calls):
+        batch = list(zip(connections, calls[len(answers) : len(answers) + len(connections)]))
+        for connection, (caller, call) in batch:
+            connection.send(caller, *call)
+        answers += [connection.receive() for connection, _ in batch]
+    return answers
+
+
+def all_succeed(calls, connections=None, status=200):
+    """Makes the calls together, expects this status of each, and returns their JSON."""
+    answers = together(calls, connections)
+    for call, answer in zip(calls, answers):
+        assert answer[0] == status, (call, answer)
+    return [body for _, body in answers]
 
 
 def caps(daily_ml=10_000_000, daily_fills=100):

@@ -6,18 +6,18 @@ It takes the memory limits to try as arguments, and otherwise tries the smallest
 import os
 import sys
 
-from harness import DAY, NO_MEMORY, Client, Server, asking, caps, soon_granted, together
+from harness import DAY, NO_MEMORY, Client, Server, asking, caps, connect, soon_granted, together
 
 PUMPS = [f"pump-{n}" for n in range(8)]
 
 
 def fill(admin, pumps):
     """Asks for holds until every pump is refused, and returns the time and each (pump, id)."""
-    now, made = 0, []
+    now, made, connections = 0, [], connect(8)
     while True:
         now += 300
         admin.ok("PUT", "/clock", {"now": now})
-        answers = together(pumps, [asking(os.urandom(32).hex(), "ann") for _ in pumps])
+        answers = together([(pump, asking(os.urandom(32).hex(), "ann")) for pump in PUMPS], connections)
         if all(answer == NO_MEMORY for answer in answers):
             return now, made
         assert all(answer[0] == 201 or answer == NO_MEMORY for answer in answers), answers

@@ -2,7 +2,7 @@
 """The largest inputs that take seconds. slow/million_holds.py has the limits on stored holds."""
 import json
 
-from harness import DAY, Client, Server, asking, caps, together
+from harness import DAY, Client, Server, all_succeed, asking, caps, connect
 
 PUMPS = [f"pump-{n}" for n in range(4)]
 DRIVER = "d" * 64
@@ -15,10 +15,8 @@ def largest_body(admin):
 
 
 def most_drivers(admin):
-    admins = [Client("admin") for _ in range(99)]
-    for batch in range(101):  # That's 9,999, and DRIVER is the last.
-        answers = together(admins, [("PUT", f"/drivers/d{batch}-{n}", caps()) for n in range(99)])
-        assert all(status == 200 for status, _ in answers)
+    names = [f"d{batch}-{n}" for batch in range(101) for n in range(99)]  # That's 9,999, and DRIVER is the last.
+    all_succeed([("admin", ("PUT", f"/drivers/{name}", caps())) for name in names], connect(99))
     assert admin.call("PUT", "/drivers/one-more", caps()) == (409, {"error": "full"})
     admin.ok("PUT", f"/drivers/{DRIVER}", caps())
 
@@ -34,16 +32,14 @@ def whole_fleet(admin):
 
 def fullest_day(admin):
     """A hundred holds expire every 900 seconds of the last whole day, and all are settled late."""
-    pumps = [Client(name) for name in PUMPS for _ in range(25)]
-    day, batches = 47_481, []
+    day, connections, made = 47_481, connect(100), []
     for now in range(day * DAY, (day + 1) * DAY, 900):
         admin.ok("PUT", "/clock", {"now": now})
-        answers = together(pumps, [asking(f"{now}-{n}".ljust(64, "r"), DRIVER) for n in range(100)])
-        batches.append([hold["id"] for _, hold in answers])
+        requests = [(PUMPS[n // 25], asking(f"{now}-{n}".ljust(64, "r"), DRIVER)) for n in range(100)]
+        made += all_succeed(requests, connections, status=201)
 
     admin.ok("PUT", "/clock", {"now": 4_102_444_800})
-    for ids in batches:
-        together(pumps, [("POST", f"/holds/{id}/settle", {"ml": 2_000_000}) for id in ids])
+    all_succeed([(hold["pump"], ("POST", f"/holds/{hold['id']}/settle", {"ml": 2_000_000})) for hold in made], connections)
     usage = admin.ok("GET", f"/drivers/{DRIVER}/usage?day={day}")
     assert (usage["settled_ml"], usage["fills"], usage["over_ml"]) == (19_200_000_000, 9_600, 19_190_000_000)
 
@@ -58,7 +54,7 @@ def fullest_day(admin):
         after = page["next"]
     assert listed == list(range(1, 9_601))
 
-    last = pumps[0].ok(*asking("last", DRIVER))
+    last = Client(PUMPS[0]).ok(*asking("last", DRIVER))
     assert (last["day"], last["expires_at"]) == (47_482, 4_102_445_700)
 
 

@@ -2,8 +2,8 @@
 """Data that's past the room of its memory limit, as an earlier release's may be, opens with a warning."""
 import random
 
-from crowding import Fleet, Run, call_all
-from harness import NO_MEMORY, Server
+from crowding import Fleet, Run
+from harness import NO_MEMORY, Server, together
 
 
 def has_warned(server):
@@ -29,7 +29,7 @@ with Server(run.pumps, STET_MEMORY="36M") as server:
     assert not has_warned(server)
 
     restart(server, "32M")
-    assert call_all([(run.pumps[0], run.request())]) == [NO_MEMORY]
+    assert together([(run.pumps[0], run.request())]) == [NO_MEMORY]
     run.change_drivers()
     run.repeat_and_read()
     run.purge()

@@ -1,31 +1,46 @@
 #!/usr/bin/env python3
 """P4 and P5 on the built server, with real cores, sockets and kills."""
-from harness import Client, Server, asking, caps, together
+from harness import Client, Server, asking, caps, connect, together
 
 PUMPS = [f"pump-{n}" for n in range(32)]
 
 
+def race(call, times=1):
+    """Has every pump make the call this many times, all at once."""
+    calls = [(pump, call) for pump in PUMPS for _ in range(times)]
+    return together(calls, connect(len(calls)))
+
+
+def kill_during(server, calls, answered):
+    """Sends each (caller, call), and kills the server once the first few are answered. Returns those answers."""
+    connections = connect(len(calls))
+    for connection, (caller, call) in zip(connections, calls):
+        connection.send(caller, *call)
+    answers = [connection.receive()[1] for connection in connections[:answered]]
+    server.kill()  # The other calls are in flight.
+    server.start()
+    return answers
+
+
 def racing_pumps_share_one_allowance(admin):
-    pumps = [Client(name) for name in PUMPS for _ in range(2)]  # Each sends its request twice.
     for turn in range(20):
         driver = f"racer-{turn}"
         admin.ok("PUT", f"/drivers/{driver}", caps(daily_ml=1_000))
-        answers = together(pumps, [asking(driver, driver, 70)] * len(pumps))
+        answers = race(asking(driver, driver, 70), times=2)
         created = [hold for status, hold in answers if status == 201]
         repeated = [hold for status, hold in answers if status == 200]
         assert sorted(hold["granted_ml"] for hold in created) == [20] + [70] * 14, created
         assert repeated == created
-        assert answers.count((409, {"error": "daily_volume"})) == len(pumps) - 30
+        assert answers.count((409, {"error": "daily_volume"})) == 2 * len(PUMPS) - 30
 
 
 def racing_pumps_share_one_budget(admin):
-    pumps = [Client(name) for name in PUMPS]
     for period in ["weekly", "monthly"]:
         admin.ok("PUT", f"/drivers/{period}", caps())
         admin.ok("PUT", f"/drivers/{period}/budget", {"weekly_ml": None, "monthly_ml": None, f"{period}_ml": 1_000})
-        answers = together(pumps, [asking(period, period, 70)] * len(pumps))
+        answers = race(asking(period, period, 70))
         assert sorted(hold["granted_ml"] for status, hold in answers if status == 201) == [20] + [70] * 14
-        assert answers.count((409, {"error": f"{period}_volume"})) == len(pumps) - 15
+        assert answers.count((409, {"error": f"{period}_volume"})) == len(PUMPS) - 15
 
 
 def answers_outlast_a_kill(server, turn):
@@ -34,30 +49,22 @@ def answers_outlast_a_kill(server, turn):
     admin.ok("PUT", "/clock", {"now": 900 * turn})
     admin.ok("PUT", f"/drivers/{driver}", caps())
     request = asking(driver, driver, 5)
-    pumps = [Client(name) for name in PUMPS]
-    for pump in pumps:
-        pump.send(*request)
-    answered = [pump.receive()[1] for pump in pumps[:turn]]
-    server.kill()  # The other requests are in flight.
-    server.start()
+    answered = kill_during(server, [(pump, request) for pump in PUMPS], turn)
 
-    retried = together([Client(name) for name in PUMPS], [request] * len(PUMPS))
+    retried = race(request)
     assert retried[:turn] == [(200, hold) for hold in answered]
     assert Client("admin").ok("GET", f"/drivers/{driver}/usage")["held_ml"] == 5 * len(PUMPS)
     return [hold["id"] for _, hold in retried]
 
 
 def extensions_outlast_a_kill(server):
-    admin, pumps = Client("admin"), [Client(name) for name in PUMPS]
+    admin = Client("admin")
     admin.ok("PUT", "/drivers/slow", caps())
-    holds = [hold for _, hold in together(pumps, [asking("slow", "slow")] * len(pumps))]
+    holds = [hold for _, hold in race(asking("slow", "slow"))]
     began = holds[0]["created_at"]
     admin.ok("PUT", "/clock", {"now": began + 899})
-    for pump, hold in zip(pumps, holds):
-        pump.send("POST", f"/holds/{hold['id']}/extend", "x" * 4096)
-    answered = [pump.receive()[1] for pump in pumps[:8]]
-    server.kill()  # The other extensions are in flight.
-    server.start()
+    extensions = [(hold["pump"], ("POST", f"/holds/{hold['id']}/extend", "x" * 4096)) for hold in holds]
+    answered = kill_during(server, extensions, 8)
 
     admin = Client("admin")
     extended = [{**hold, "expires_at": began + 1799} for hold in holds]
