@@ -3,7 +3,8 @@ import random
 import string
 from dataclasses import dataclass
 
-from harness import DAY, NO_MEMORY, Client, Server, all_succeed, asking, caps, soon_granted, together
+from harness import DAY, Client, Server, all_succeed, asking, caps, soon_granted
+from loads import advance, fill_memory
 
 CHARACTERS = string.ascii_letters + string.digits
 
@@ -47,16 +48,13 @@ def new_names(rng, size, prefix=""):
 
 class Run:
     def __init__(self, rng, fleet):
-        self.rng, self.fleet, self.now = rng, fleet, 1_800_000_000
+        self.rng, self.fleet = rng, fleet
         self.pumps = [name for _, name in zip(range(fleet.pumps), new_names(rng, fleet.pump_size, "pump-"))]
         self.refs = new_names(rng, fleet.ref_size)
         self.drivers, self.stored = [], []
 
-    def advance(self, seconds):
-        self.now += seconds
-        all_succeed([("admin", ("PUT", "/clock", {"now": self.now}))])
-
-    def add_drivers(self):
+    def set_up(self):
+        advance(Client("admin"), 1_800_000_000)
         names = [name for _, name in zip(range(self.fleet.drivers), new_names(self.rng, self.fleet.driver_size))]
         all_succeed([("admin", ("PUT", f"/drivers/{name}", caps())) for name in names])
         self.drivers = names
@@ -64,21 +62,17 @@ class Run:
     def request(self):
         return asking(next(self.refs), self.rng.choice(self.drivers), 100_000)
 
+    def batch(self):
+        pumps = [self.rng.choice(self.pumps) for _ in range(32 if self.fleet.step >= 900 else 10)]
+        return [(pump, self.request()) for pump in pumps]
+
+    def extend_some(self, holds):
+        advance(Client("admin"), 1)
+        all_succeed([(hold["pump"], ("POST", f"/holds/{hold['id']}/extend")) for hold in holds[-3:]])
+
     def fill(self):
-        """Asks for holds until a whole batch is refused, extends some, and returns them."""
-        made = []
-        while True:
-            self.advance(self.fleet.step)
-            pumps = [self.rng.choice(self.pumps) for _ in range(32 if self.fleet.step >= 900 else 10)]
-            answers = together([(pump, self.request()) for pump in pumps])
-            if all(answer == NO_MEMORY for answer in answers):
-                return made
-            for answer in answers:
-                assert answer[0] == 201 or answer in (NO_MEMORY, (409, {"error": "too_many_open"})), answer
-            granted = [hold for status, hold in answers if status == 201]
-            made += granted
-            self.advance(1)
-            all_succeed([(hold["pump"], ("POST", f"/holds/{hold['id']}/extend")) for hold in granted[-3:]])
+        too_many_open = (409, {"error": "too_many_open"})
+        return fill_memory(self.fleet.step, self.batch, self.extend_some, may_also_get=[too_many_open])
 
     def end(self, holds):
         ordered = {
@@ -111,7 +105,7 @@ class Run:
         days = sorted({hold["day"] for hold in self.stored})
         before_day = days[int(self.fleet.purged * (len(days) - 1))] + 1
         for _ in range(3):
-            self.advance(31 * DAY)
+            advance(Client("admin"), 31 * DAY)
         kept = [hold for hold in self.stored if hold["day"] >= before_day]
         [answer] = all_succeed([("admin", ("POST", "/purge", {"before_day": before_day}))])
         assert answer == {"removed": len(self.stored) - len(kept)}
@@ -124,7 +118,7 @@ def crowd(memory, seed, rounds, **fixed):
     run = Run(rng, Fleet(**{**vars(draw_fleet(rng)), **fixed}))
     print(f"{memory}, seed {seed}: {run.fleet}", flush=True)
     with Server(run.pumps, STET_MEMORY=memory):
-        run.add_drivers()
+        run.set_up()
         for _ in range(rounds):
             made = run.fill()
             run.stored += made

@@ -1,35 +1,23 @@
 #!/usr/bin/env python3
 """A purge makes room in a server whose memory is full. Only the built program has such a limit."""
-import os
 import time
 
-from harness import DAY, Client, Server, asking, caps, connect, together
-
-
-def advance(admin, seconds):
-    return admin.ok("PUT", "/clock", {"now": admin.ok("GET", "/clock")["now"] + seconds})["day"]
-
-
-def fill(pump, driver):
-    """Asks for holds until memory is full, and returns how many were made."""
-    admin, connections, made = Client("admin"), connect(8), 0
-    while True:
-        advance(admin, 900)
-        answers = together([(pump, asking(os.urandom(32).hex(), driver)) for _ in range(8)], connections)
-        created = sum(status == 201 for status, _ in answers)
-        assert answers.count((507, {"error": "memory"})) == 8 - created, answers
-        if created == 0:
-            return made
-        made += created
+from harness import DAY, Client, Server, asking, caps
+from loads import advance, fill_memory, random_refs
 
 
 def purge_makes_room(memory, pump, driver):
+    refs = random_refs()
+
+    def requests():
+        return [(pump, asking(next(refs), driver)) for _ in range(8)]
+
     with Server([pump], STET_MEMORY=memory):
         Client("admin").ok("PUT", f"/drivers/{driver}", caps())
-        stored = fill(pump, driver)
+        stored = len(fill_memory(900, requests))
         admin = Client("admin")
         for _ in range(3):
-            today = advance(admin, 31 * DAY)
+            today = advance(admin, 31 * DAY)["day"]
         assert admin.ok("POST", "/purge", {"before_day": today - 90}) == {"removed": stored}
 
         # The sweep runs beside these calls, and how many holds fit varies from run to run.
@@ -37,7 +25,7 @@ def purge_makes_room(memory, pump, driver):
         while made <= stored / 2:
             assert time.monotonic() < deadline, f"in {memory}, purging {stored} made room for {made}"
             time.sleep(0.5)
-            made += fill(pump, driver)
+            made += len(fill_memory(900, requests))
 
 
 # The room that's left for a sweep is a share of the limit, so a small limit is the hardest. In 24M

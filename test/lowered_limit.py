@@ -22,7 +22,7 @@ fleet = Fleet(
 )
 run = Run(random.Random(0), fleet)
 with Server(run.pumps, STET_MEMORY="36M") as server:
-    run.add_drivers()
+    run.set_up()
     run.stored = run.fill()
     restart(server, "36M")
     run.repeat_and_read()
