@@ -11,29 +11,20 @@ import time
 
 sys.path.insert(0, os.path.join(os.path.dirname(__file__), "..", "test"))
 from harness import DAY, Client, Server, all_succeed, asking, caps, connect
+from loads import busiest_day, hundred_requests, numbered_refs, settle_all
 
 PUMPS = [f"pump-{n}" for n in range(10)]
 BUSY = [f"busy-{n:03}".ljust(64, "d") for n in range(100)]
 BUSIEST, IDLE, UNCAPPED = (name.ljust(64, "d") for name in ["a-busiest", "idle", "uncapped"])
 
 
-def ask_for_100(connections, driver, batch):
-    return all_succeed([(PUMPS[n % 10], asking(f"{batch}-{n}", driver)) for n in range(100)], connections, status=201)
-
-
-def settle(connections, holds):
-    all_succeed([(hold["pump"], ("POST", f"/holds/{hold['id']}/settle", {"ml": 1})) for hold in holds], connections)
-
-
-def fill_day(admin, connections, day):
+def fill_day(admin, day, refs, connections):
     admin.ok("PUT", "/clock", {"now": day * DAY})
-    for n, driver in enumerate(BUSY):
-        settle(connections, ask_for_100(connections, driver, f"{day}-busy-{n}"))
-    expired = []
-    for n in range(96):
-        expired += ask_for_100(connections, BUSIEST, f"{day}-{n}")
-        admin.ok("PUT", "/clock", {"now": day * DAY + 900 * (n + 1)})
-    settle(connections, expired)
+    for driver in BUSY:
+        settle_all(all_succeed(hundred_requests(PUMPS, driver, refs), connections, status=201), 1, connections)
+    made = busiest_day(day, PUMPS, BUSIEST, refs, connections)
+    admin.ok("PUT", "/clock", {"now": (day + 1) * DAY})
+    settle_all(made, 1, connections)
 
 
 def median_ms(what, call):
@@ -56,9 +47,9 @@ with Server(PUMPS) as server:
         admin.ok("PUT", f"/drivers/{driver}", caps())
     for driver in [*BUSY, BUSIEST, IDLE]:
         admin.ok("PUT", f"/drivers/{driver}/budget", {"weekly_ml": 10**9, "monthly_ml": 10**9})
-    connections = connect(100)
+    refs, connections = numbered_refs(), connect(100)
     for day in range(30):
-        fill_day(admin, connections, day)
+        fill_day(admin, day, refs, connections)
 
     pumps = [Client(name) for name in PUMPS]
     hold_ms("a driver with no budget", pumps[0], UNCAPPED)

@@ -1,14 +1,10 @@
 #!/usr/bin/env python3
 """The busiest day that a driver can have is still read, and still refuses a hold, when memory is full."""
 from harness import Server, all_succeed, asking, caps, together
-from loads import fill_memory, random_refs
+from loads import busiest_day, fill_memory, hundred_requests, random_refs, settle_all
 
 PUMPS = [f"pump-{n}".ljust(64, "p") for n in range(8)]
 BUSY, OTHER = "b" * 64, "o" * 64
-
-
-def ask_for_100(pumps, driver):
-    return [(pump, asking(next(refs), driver)) for pump in pumps for _ in range(25)]
 
 
 def cancel_whole_batch(holds):
@@ -20,12 +16,9 @@ def cancel_whole_batch(holds):
 refs = random_refs()
 with Server(PUMPS, STET_MEMORY="32M"):
     all_succeed([("admin", ("PUT", f"/drivers/{driver}", caps())) for driver in (BUSY, OTHER)])
-    made = []
-    for n in range(96):
-        all_succeed([("admin", ("PUT", "/clock", {"now": 900 * n}))])
-        made += all_succeed(ask_for_100(PUMPS[:4], BUSY), status=201)
-    fill_memory(0, lambda: ask_for_100(PUMPS[4:], OTHER), cancel_whole_batch)
-    all_succeed([(hold["pump"], ("POST", f"/holds/{hold['id']}/settle", {"ml": 1})) for hold in made])
+    made = busiest_day(0, PUMPS[:4], BUSY, refs)
+    fill_memory(0, lambda: hundred_requests(PUMPS[4:], OTHER, refs), cancel_whole_batch)
+    settle_all(made, 1)
 
     # Several at once, since they share what memory is left.
     for usage in all_succeed([("admin", ("GET", f"/drivers/{BUSY}/usage"))] * 8):

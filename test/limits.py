@@ -2,7 +2,8 @@
 """The largest inputs that take seconds. slow/million_holds.py has the limits on stored holds."""
 import json
 
-from harness import DAY, Client, Server, all_succeed, asking, caps, connect
+from harness import Client, Server, all_succeed, asking, caps, connect
+from loads import busiest_day, numbered_refs, settle_all
 
 PUMPS = [f"pump-{n}" for n in range(4)]
 DRIVER = "d" * 64
@@ -32,14 +33,10 @@ def whole_fleet(admin):
 
 def fullest_day(admin):
     """A hundred holds expire every 900 seconds of the last whole day, and all are settled late."""
-    day, connections, made = 47_481, connect(100), []
-    for now in range(day * DAY, (day + 1) * DAY, 900):
-        admin.ok("PUT", "/clock", {"now": now})
-        requests = [(PUMPS[n // 25], asking(f"{now}-{n}".ljust(64, "r"), DRIVER)) for n in range(100)]
-        made += all_succeed(requests, connections, status=201)
-
+    day, connections = 47_481, connect(100)
+    made = busiest_day(day, PUMPS, DRIVER, numbered_refs(64), connections)
     admin.ok("PUT", "/clock", {"now": 4_102_444_800})
-    all_succeed([(hold["pump"], ("POST", f"/holds/{hold['id']}/settle", {"ml": 2_000_000})) for hold in made], connections)
+    settle_all(made, 2_000_000, connections)
     usage = admin.ok("GET", f"/drivers/{DRIVER}/usage?day={day}")
     assert (usage["settled_ml"], usage["fills"], usage["over_ml"]) == (19_200_000_000, 9_600, 19_190_000_000)
 

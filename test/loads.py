@@ -1,7 +1,8 @@
 """The loads that several scripts put on a server."""
+import itertools
 import os
 
-from harness import FEW, NO_MEMORY, Client, connect, together
+from harness import DAY, FEW, NO_MEMORY, Client, all_succeed, asking, connect, together
 
 
 def advance(admin, seconds):
@@ -13,6 +14,32 @@ def random_refs():
     """Yields refs that take the most memory, since they're of the longest and don't begin alike."""
     while True:
         yield os.urandom(32).hex()
+
+
+def numbered_refs(size=0):
+    """Yields refs that are padded to this size."""
+    return (str(n).ljust(size, "r") for n in itertools.count())
+
+
+def hundred_requests(pumps, driver, refs):
+    """Returns as many requests as a driver may have open, shared evenly among the pumps."""
+    return [(pump, asking(next(refs), driver)) for pump in pumps for _ in range(100 // len(pumps))]
+
+
+def busiest_day(day, pumps, driver, refs, connections=None):
+    """Makes the most holds that a driver can have in a day, which is 100 every 900 seconds, and returns all 9,600.
+
+    All but the last 100 have then expired.
+    """
+    admin, made = Client("admin"), []
+    for now in range(day * DAY, (day + 1) * DAY, 900):
+        admin.ok("PUT", "/clock", {"now": now})
+        made += all_succeed(hundred_requests(pumps, driver, refs), connections, status=201)
+    return made
+
+
+def settle_all(holds, ml, connections=None):
+    all_succeed([(hold["pump"], ("POST", f"/holds/{hold['id']}/settle", {"ml": ml})) for hold in holds], connections)
 
 
 def fill_memory(step, requests, after_batch=None, may_also_get=()):
