@@ -1,33 +1,72 @@
 # Fuel card authorization service
 
-An HTTP service that caps the fuel that each driver of a fleet takes in a day, a week and a month. A pump asks for a hold before it dispenses, extends it if the fill is slow, and then settles the actual volume. SPEC.md has the API, and NOTES.md the choices made where it's silent.
+This HTTP service caps the fuel that each driver of a fleet takes in a day, a week and a month. Before a pump dispenses, it asks for a *hold*, which reserves some of the driver's fuel for 15 minutes. Afterwards it *settles* the hold with the actual volume, or cancels it if nothing was dispensed. Open holds count toward the caps, so two pumps are never granted the same fuel. A settlement counts exactly once, however late or often it arrives.
 
-## Running it
-Build it with `stet build`, which writes tmp/main, or for production with `stet release`. Then:
+There are three kinds of caller, each with a token of its own. The one named `admin` is the manager, who sets the caps and the clock. A name that starts with `pump-` is a pump. Any other is a driver, who can read their own caps, usage and holds.
+
+SPEC.md has the whole API, and NOTES.md has the choices that were made where it's silent.
+
+## An example
+Build the service with `stet build`, which writes tmp/main, or for production with `stet release`. Then start it. The example sets a made-up time, so it uses a temporary data folder.
 
     export TOKENS=admin:[REDACTED],pump-a:[REDACTED]
-    PORT=8080 DATA=data tmp/main
+    PORT=8080 DATA=$(mktemp -d) tmp/main
 
-In another terminal, give Ann a cap, ask for a hold, extend it and settle it:
+In another terminal, define this helper, which takes a caller, a method, a path and a body. The answer to each call is shown in the comment below it.
 
-    admin='authorization: Bearer [REDACTED]'
-    pump='authorization: Bearer [REDACTED]'
-    curl -H "$admin" -X PUT 127.0.0.1:8080/drivers/ann -d '{"daily_ml":100000,"daily_fills":3,"blocked":false}'
-    curl -H "$pump" 127.0.0.1:8080/holds -d '{"ref":"a1","driver":"ann","ml":60000}'
-    curl -H "$pump" -X POST 127.0.0.1:8080/holds/1/extend
-    curl -H "$pump" 127.0.0.1:8080/holds/1/settle -d '{"ml":55000}'
-    curl -H "$admin" 127.0.0.1:8080/drivers/ann/usage
+    call() { curl -s -w '\n' -H "authorization: Bearer $1-0123456789ab" -X "$2" "127.0.0.1:8080$3" -d "$4"; }
 
-An extension gives a hold 15 minutes from the service's present time, up to an hour in all. The pump has to ask before the hold expires.
+The manager sets the clock, in seconds since 1970. Ann may then take 100 litres a day in up to three fills, and has a *budget* of 140 litres a week with no cap on the month. Volumes are in millilitres.
 
-**Manager: don't cancel a hold whose pump may still be dispensing.** The pump's settlement would get `cancelled`, and that fuel would never be recorded. Let the hold expire instead, which frees its grant and still lets the pump settle.
+    call admin PUT /clock '{"now":1799020800}'
+    # {"now":1799020800,"day":20822}
+    call admin PUT /drivers/ann '{"daily_ml":100000,"daily_fills":3,"blocked":false}'
+    # {"name":"ann","daily_ml":100000,"daily_fills":3,"blocked":false}
+    call admin PUT /drivers/ann/budget '{"weekly_ml":140000,"monthly_ml":null}'
+    # {"driver":"ann","weekly_ml":140000,"monthly_ml":null}
 
-Then give Ann a weekly budget and no monthly one, and see where the fleet stands:
+A pump asks for 60 litres. It chooses the `ref` itself, and gets the same hold if it sends the request again.
 
-    curl -H "$admin" -X PUT 127.0.0.1:8080/drivers/ann/budget -d '{"weekly_ml":140000,"monthly_ml":null}'
-    curl -H "$admin" 127.0.0.1:8080/budgets
+    call pump-a POST /holds '{"ref":"a1","driver":"ann","ml":60000}'
+    # {"id":1,"pump":"pump-a","ref":"a1","driver":"ann","asked_ml":60000,"granted_ml":60000,"day":20822,"created_at":1799020800,"expires_at":1799021700,"state":"open","settled_ml":null,"settled_at":null,"late":false}
 
-It listens on 127.0.0.1 alone, so put a proxy with TLS in front of it for real pumps.
+Ten minutes later the fill isn't finished, so the pump extends the hold. An extension gives a hold 15 minutes from the service's present time, up to an hour in all, and has to come before the hold expires. The pump then settles the 55 litres that it dispensed.
+
+    call admin PUT /clock '{"now":1799021400}'
+    # {"now":1799021400,"day":20822}
+    call pump-a POST /holds/1/extend
+    # {"id":1,"pump":"pump-a","ref":"a1","driver":"ann","asked_ml":60000,"granted_ml":60000,"day":20822,"created_at":1799020800,"expires_at":1799022300,"state":"open","settled_ml":null,"settled_at":null,"late":false}
+    call pump-a POST /holds/1/settle '{"ml":55000}'
+    # {"id":1,"pump":"pump-a","ref":"a1","driver":"ann","asked_ml":60000,"granted_ml":60000,"day":20822,"created_at":1799020800,"expires_at":1799022300,"state":"settled","settled_ml":55000,"settled_at":1799021400,"late":false}
+
+Ann has 45 litres left today. The next request is granted only those, and the one after it is refused.
+
+    call pump-a POST /holds '{"ref":"a2","driver":"ann","ml":60000}'
+    # {"id":2,"pump":"pump-a","ref":"a2","driver":"ann","asked_ml":60000,"granted_ml":45000,"day":20822,"created_at":1799021400,"expires_at":1799022300,"state":"open","settled_ml":null,"settled_at":null,"late":false}
+    call pump-a POST /holds '{"ref":"a3","driver":"ann","ml":60000}'
+    # {"error":"daily_volume"}
+
+The manager can see Ann's day, and where the whole fleet stands in the week and the month.
+
+    call admin GET /drivers/ann/usage
+    # {"driver":"ann","day":20822,"settled_ml":55000,"held_ml":45000,"fills":2,"available_ml":0,"over_ml":0}
+    call admin GET /budgets
+    # {"budgets":[{"driver":"ann","day":20822,"available_ml":0,"week":{"first_day":20822,"last_day":20828,"cap_ml":140000,"settled_ml":55000,"held_ml":45000,"available_ml":40000,"over_ml":0},"month":{"first_day":20819,"last_day":20849,"cap_ml":null,"settled_ml":55000,"held_ml":45000,"available_ml":null,"over_ml":0}}],"next":null}
+
+## Running it for a fleet
+Set DATA to a folder that will last, and give each caller a secret token of 16 or more letters, digits and hyphens. The service listens on 127.0.0.1 alone, so put a proxy with TLS in front of it for real pumps.
+
+**The manager has to move the clock.** The service never takes its time from the machine. It starts at 0 and moves only by `PUT /clock`, and without that no hold expires and no day ends. So have a scheduler send the present time regularly, such as once a minute. After the first step, none may be longer than 31 days. Days, weeks and months are in UTC.
+
+**The manager has to purge old holds,** since nothing else removes them. Once a day, send `POST /purge` with `{"before_day":N}`, where N is the clock's `day` minus 90. That removes the holds of all days before N, and a larger N is refused. It also removes those that were never settled, which then can't be.
+
+**A hold stays for 91 days, which limits how many can be made.** The service stores at most 1,000,000 holds, and 100,000 for one pump. So a fleet can make about 11,000 a day, and one pump about 1,100, cancelled ones included. Past that, new holds are refused with `full` until old ones may be purged. A small memory limit allows fewer, as the table below shows.
+
+**No step of the clock can be undone.** After a time that's too far ahead, the true time is refused until it catches up, and meanwhile no hold expires and no day ends. The only other way back is a new data folder. Take most care with the first step, which may be of any length.
+
+**No settlement can be corrected.** A wrong volume counts in full toward the driver's day, week and month, and the manager can only raise the caps.
+
+**The manager shouldn't cancel a hold whose pump may still be dispensing.** The pump's settlement would get `cancelled`, and that fuel would never be recorded. Let the hold expire instead, which frees its grant and still lets the pump settle.
 
 Data from an earlier release opens as it is. A release from before budgets refuses the data once a driver has been added or a budget set, and one from before extensions refuses it once a hold has been extended.
 
