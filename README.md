@@ -89,45 +89,54 @@ Short names are like `pump-a`, `ann` and a ref of 8 characters, and the longest 
 **Before you upgrade or lower the limit,** check the stored holds against the table, since an earlier release took two or three times as many. Data that's past it still opens, with a warning in the log, but gets no new holds until enough is purged. No room was kept for it, so settling many of its holds can use up the memory and stop other calls. Raise the limit if you see that warning.
 
 ## What's proved
-All that's said of stored data assumes that the library's store and its indexes work as they say. The proofs are about calls that don't panic.
+`stet prove` shows that what follows holds for every input. It assumes that the library's store and its indexes work as they say, and it's about calls that don't panic.
 
-A period's settled volume comes from a total that an index keeps for each driver's day. That those totals are right is only tested, and what's marked † takes it for granted. Which days make up a month is only tested too, for every day in range. A week's days are proved.
+Anything said here about a week's or a month's fuel rests on two things that are only tested. One is that the store's running total of each driver's settled fuel for each day is right. The other is which days make up a month. Which days make up a week is proved.
 
 ### Of every change, whichever route makes it
-- **Caps.** A new hold's driver exists and isn't blocked. When the hold is made, the driver's fuel and fills, with it counted, are within that day's caps. A settlement that's late or larger than its grant can still pass a cap or a budget.
-- **Budgets.†** When a hold is made, the driver's fuel is within that week's and that month's caps too.
-- **Holds.** A new hold is open, is dated now, expires in 900 seconds and has an id that was never used. It then changes only by being extended, settled or cancelled, and never again once it's settled or cancelled. A settlement is dated now, and is late exactly when the hold had expired.
+- **Caps.** A new hold's driver exists and isn't blocked. When the hold is made, the driver's fuel and fills, with it counted, are within that day's caps, and the fuel is within that week's and that month's too. A settlement that's late or larger than its grant can still pass a cap.
+- **Holds.** A new hold is open, is dated now, expires in 15 minutes and has an id that was never used. It then changes only by being extended, settled or cancelled, and never again once it's settled or cancelled. A settlement is dated now, and is late exactly when the hold had expired.
 - **Extensions.** A hold's expiry moves only while it's open, so an expired hold never opens again. It never moves earlier, nor more than an hour past the hold's creation, and nothing else in the hold changes with it.
 - **What stays.** The time never goes back, and no driver is deleted. No purge is undone or reaches the last 90 days, and only a purged hold is deleted.
 - **Who.** Only the manager sets the time, a driver or a budget, or purges. Only its own pump makes, extends or settles a hold, and only that pump or the manager cancels it. That a token gives the right name is only tested.
 
-All but the caps and the budgets are also checked at run time, at every change. That no pump has a ref twice is checked then too, by the store.
+All of these but the caps are also checked at run time, at every change. That no pump has a ref twice is checked then too, by the store.
 
 ### Of each call
-These are about the function that a route calls. Reading the request and writing the JSON are only tested. So is passing the right caller and values to that function, except as said under Routes.
+These are about the function that a route calls. Reading the request and writing the JSON are only tested. So is passing the right caller and values to that function, except as the last item says.
 
-- **Grants (P1).** The day's caps grant as much of what's asked as they leave. They refuse exactly when the driver is blocked, or has no fill or fuel left.
-- **Usage (P2).** The settled volume, held volume and fills add up all of that driver's holds of the day, or are 0 if it's purged. No hold counts as both settled and held. `available_ml` and `over_ml` are how far the two volumes together are under or over the cap.
-- **Where a driver stands.†** A week's and a month's volumes are the sums of their days' usage, with purged days left out. Each period is set against the driver's present cap, and it and the outer `available_ml` are as R17 says.
-- **Asking for a hold.** A repeat gets the stored hold or `ref_conflict`. Any other request gets R7's first refusal, or else R8's hold, which is stored as it's answered (†, for a driver with a budget). A repeat or a refusal changes nothing. But that `too_many_open`, `full` and `memory` are given just when a limit is reached, and in that order, is only tested.
-- **Settling (P3) and cancelling.** Each gets exactly the answer of R9 to R11, whatever the caps and limits. The hold in the answer is the one that's stored, and nothing else changes. A retry of either is accepted and writes nothing.
-- **Extending.** Whatever the caps and limits, an open hold is set to expire 15 minutes from now, or an hour from its creation if that's earlier. Any other gets `not_extendable`. The hold in the answer is the one that's stored, and nothing else changes. A call that gives the same expiry writes nothing.
-- **Lists.** A page has only that driver's stored holds of that day above `after`, in rising order, and at most 100. It skips none, and has a `next` exactly when more match. The same goes for a page of budgets and the drivers above its `after`, and each entry is what that driver's own call gives.
-- **The clock, drivers, budgets and purges.** Each is accepted exactly when the spec says, and has the effect or gets the refusal that it says. For a new driver, whether memory is full is as the code works it out, and that's only tested. The cleanup after a purge changes no hold that isn't purged. That it deletes the purged ones is only tested, and so is a purge's `removed`.
-- **Privacy.** A hold that isn't purged is found exactly when it's the caller's own or the caller is the manager. Adding, changing or removing someone else's makes no difference to showing, extending, settling or cancelling any hold, or to a driver's usage. The check for reading a driver admits just the manager and that driver. That the routes which show a hold or a driver's data use these checks is only tested, and so is that only the manager lists the budgets. Nothing is said of timing, or of what the spec itself gives away: ids show how many holds were made, and a pump that asks learns what a driver has left.
+- **Asking again.** A pump that repeats a stored hold's ref gets that hold if the driver and the volume are the same, and `ref_conflict` if they aren't. A repeat changes nothing.
+- **Asking for a new hold.** A request is refused for the first of these that applies: the driver doesn't exist, is blocked, has no fill left today, or has no fuel left today, this week or this month. After those it can be refused only for lack of room, with `too_many_open`, `full` or `memory`. That those three come just when a limit is reached, and in that order, is only tested. A refusal changes nothing. Otherwise the pump is granted as much of what it asked for as the day's, the week's and the month's caps all leave, and the hold is stored as it's answered.
+- **Settling.** An open or expired hold is settled with the whole volume, whatever the caps and limits. The same volume again is accepted and writes nothing. Another volume gets `already_settled`, and a cancelled hold gets `cancelled`.
+- **Cancelling.** A settled hold gets `already_settled`, and any other is cancelled. Cancelling it again writes nothing.
+- **Extending.** Whatever the caps and limits, an open hold is set to expire 15 minutes from now, or an hour from its creation if that's earlier. Any other gets `not_extendable`. A call that gives the same expiry writes nothing. After extending, settling or cancelling, the hold in the answer is the one that's stored, and nothing else has changed.
+- **A day's usage.** The settled volume adds up the driver's settled holds of that day, the held volume adds up the open ones, and the fills count both. All are 0 if the day is purged, and no hold counts as both settled and held. What's available or over is how far the two volumes together are under or over the cap.
+- **Where a driver stands.** A week's and a month's volumes are the sums of their days' usage, with purged days left out. Each is set against the driver's present cap in the same way, if there is one. What's available in all is the least that the day, the week and the month leave.
+- **Lists.** A page of holds has only that driver's stored holds of that day whose ids are above `after`, in rising order, and at most 100. It skips none, and has a `next` exactly when more match. The same goes for a page of budgets and the drivers whose names are above its `after`, and each entry is what that driver's own call gives.
+- **The clock.** A new time is stored exactly when it isn't earlier and, unless the time is still 0, is at most 31 days later. Otherwise it gets `clock_backward` or `clock_jump`.
+- **Drivers and budgets.** An existing driver's settings and budget can always be replaced, and neither changes the other or any hold. A new driver is refused only if there are 10,000 already or memory is full. Working out whether it's full is only tested.
+- **Purges.** A purge is refused exactly when it would reach the last 90 days. Otherwise it takes away just the holds of the days before the one that it names. The cleanup after it changes no hold that isn't purged. That the cleanup deletes the purged ones is only tested, and so is the count in a purge's answer.
+- **Privacy.** A hold that isn't purged is found exactly when it's the caller's own or the caller is the manager. Adding, changing or removing someone else's makes no difference to showing, extending, settling or cancelling any hold, or to a driver's usage. The check for reading a driver admits just the manager and that driver. That the routes which show a hold or a driver's data use these checks is only tested, and so is that only the manager lists the budgets. Nothing is said of timing. Nor is it a secret how many holds were made, which their ids show, or what a driver has left, which any pump learns by asking.
 - **Routes.** Asking for a hold succeeds only once the store has that hold. Likewise, extending, settling and cancelling succeed only once it has the new expiry, the settled volume or the cancellation. That this then survives a crash is only tested. `GET /holds/{id}` never looks a hold up in another caller's name.
 
 ## What's only tested
-- Calls made at once (P4), in src/races.tests, and kills, power losses and a failing disk (P5), in src/crashes.tests. test/races_and_kills.py tries races and kills on the built program.
-- Agreement with a plain model over random calls (P6), in src/agreement.tests.
-- That outsiders get the same bytes from the server with and without a secret, in src/privacy.tests.
-- That full memory refuses only new holds and drivers, and that a purge makes room. The sizes in src/memory.stet come from measuring, so nothing proves them. test/late_settlements.py, test/full_memory.py, test/busy_day.py and test/lowered_limit.py try them on the built program. test/drawn_fleets.py and slow/many_fleets.py do so with random names, orders and purges. src/agreement.tests compares a server whose store is short of memory with the model, and src/working_memory.tests limits what a read may take. That a driver from an earlier release may use the store's reserve for a first budget has no test.
-- The statuses, words and order of refusals over HTTP, in src/failures.tests, and what a proxy's or a browser's headers do to an answer, in src/headers.tests.
-- The index's totals of settled fuel. src/counts.tests compares weeks and months with their days' usage over random calls, and src/periods.tests compares every day's week and month with a plain calendar.
-- That a busy month holds up no pump, in slow/busy_month.py, which is run as below. With 288,000 fills in the driver's month, a hold took under 1 ms, and a page of 100 busy drivers' budgets took 12 ms.
-- The counts behind the limits on holds and `removed`. src/counts.tests compares them with a recount over random calls. src/fleet/capacity.tests reaches 100,000 holds of a pump and 1,000,000 in all, without HTTP or a disk. On the built program, test/limits.py reaches 10,000 drivers, and slow/million_holds.py fills and purges a million holds, which takes a few minutes:
+- Calls that are made at once act as if they were made one at a time (src/races.tests). What was answered survives a kill, a power loss or a failing disk (src/crashes.tests). test/races_and_kills.py tries races and kills on the built program.
+- Over random calls, the answers agree with a plain model that recounts a list of holds (src/agreement.tests).
+- Outsiders get the same bytes from the server with and without a secret (src/privacy.tests).
+- Refusals over HTTP have the right statuses, words and order (src/failures.tests). A proxy's or a browser's headers change an answer only as NOTES.md says (src/headers.tests).
+- The running totals of settled fuel are right, since src/counts.tests compares weeks and months with their days' usage over random calls. src/periods.tests compares every day's week and month with a plain calendar.
+- The counts behind the limits on holds, and a purge's count, agree with a recount over random calls (src/counts.tests). src/fleet/capacity.tests reaches 100,000 holds of a pump and 1,000,000 in all, without HTTP or a disk. On the built program, test/limits.py reaches 10,000 drivers, and slow/million_holds.py fills and purges a million holds.
+- Full memory refuses only new holds and drivers, and a purge makes room. The sizes in src/memory.stet come from measuring, so nothing proves them. test/late_settlements.py, test/full_memory.py, test/busy_day.py and test/lowered_limit.py try them on the built program. test/drawn_fleets.py and slow/many_fleets.py do so with random names, orders and purges. src/agreement.tests compares a server whose store is short of memory with the model, and src/working_memory.tests limits what a read may take. That a driver from an earlier release may use the store's reserve for a first budget has no test.
+- A busy month holds up no pump (slow/busy_month.py). With 288,000 fills in the driver's month, a hold took under 1 ms, and a page of 100 busy drivers' budgets took about 10 ms.
 
-      PROGRAM=tmp/main PORT=8081 slow/million_holds.py
+## Working on it
+A change has to pass `stet prove --thorough` and `stet test --thorough --scripts`. Those leave out the scripts in slow/, which take minutes each. Run one like this, after `stet build`:
 
-## The code
-In src/, holds.stet, allowance.stet, budgets.stet, periods.stet and clock.stet are the rules as pure functions. The modules in fleet/ apply them to the data in state.stet, whose parts state/usage.stet and state/volumes.stet add up a day and a period, and sweeper.stet deletes what a purge left. memory.stet says how much may be stored. routes.stet, callers.stet and wire.stet are the HTTP. privacy.stet has only proofs.
+    PROGRAM=tmp/main PORT=8081 slow/million_holds.py
+
+The code is in src/, where a label such as R7 or P2 names a rule or a promise in SPEC.md.
+- holds.stet, allowance.stet, budgets.stet, periods.stet and clock.stet are the rules as pure functions.
+- The modules in fleet/ apply those rules to the stored data, and know nothing of HTTP. A pump's request for a hold is in granting.stet, and the spec functions that their claims use are in terms.stet.
+- state.stet is the stored data, and its parts are in state/. rules.stet and caps.stet say what every change has to keep, and usage.stet and volumes.stet add up a day and a period. recount.stet and sums.stet are only for their claims and proofs.
+- sweeper.stet deletes what a purge left, and memory.stet says how much may be stored.
+- routes.stet, callers.stet and wire.stet are the HTTP, and privacy.stet has only proofs.
