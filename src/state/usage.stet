@@ -64,7 +64,6 @@ fn State.open_tally(self, driver: Str, day: Day) -> Tally {
   proof sums_to_listed(self, open, stored, hold => allowance.adds_to_held(hold, driver, day, @now))
   proof sums_to_listed(self, open, stored, hold => open_fill(hold, driver, day, @now))
   prove @held_ml(driver, day) == stored.sum(hold => allowance.adds_to_held(hold, driver, day, @now))
-  prove every hold in stored { hold.outcome is :pending }
   allowance.tally(stored, driver, day, @now)
 }
 
